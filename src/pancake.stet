@@ -9,6 +9,8 @@ pub type Position = Int where 0 <= it <= width
 
 pub type Cell = plain | berry | butter | burnt
 
+pub const toppings = [Cell.berry, :butter, :burnt]
+
 // A column's cells, from the top. It's centered on the pancake's middle row.
 pub type Column = List<Cell> where it.size <= height
 
