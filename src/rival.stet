@@ -1,0 +1,39 @@
+// When a computer diner calls. A Rival holds only their own tastes, and a Round holds nobody's.
+import ./diner { Diner }
+import ./pancake { Pancake }
+import ./round { Round }
+import ./taste { Taste }
+
+// How much a rival holds out for, as a percentage of an even share of what remains. At 200 they'd
+// want all of it when two diners are left.
+pub type Hunger = Int where 100 <= it < 200
+
+pub data Rival { who: Diner, taste: Taste, hunger: Hunger }
+
+pub fn Rival.is_calling(self, cake: Pancake, round: Round) -> Bool {
+  // A rival never settles for less than an even share of what remains.
+  claim if result {
+    @taste.worth(cake.columns[round.last_cut..round.blade]) * round.waiting.size
+      >= @taste.worth(cake.columns[round.last_cut..])
+  }
+
+  // Nor do they let twice that go by.
+  claim if round.waiting.has(@who)
+      and round.last_cut < round.blade
+      and @taste.worth(cake.columns[round.last_cut..round.blade]) * round.waiting.size
+        >= 2 * @taste.worth(cake.columns[round.last_cut..]) {
+    result
+  }
+
+  round.waiting.has(@who) and round.has_offer() and @temptation(cake, round) >= 100
+}
+
+// What's behind the blade, as a percentage of what this rival is holding out for.
+pub fn Rival.temptation(self, cake: Pancake, round: Round) -> Int {
+  offered = @taste.worth(cake.columns[round.last_cut..round.blade])
+  remaining = @taste.worth(cake.columns[round.last_cut..])
+
+  // If nothing that remains is worth having, there's nothing to wait for.
+  if remaining == 0 { return 100 }
+  100 * 100 * offered * round.waiting.size / (remaining * @hunger)
+}

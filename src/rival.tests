@@ -1,0 +1,53 @@
+import ./pancake { Cell, width }
+
+const otto = Rival { who: :otto, taste: Taste { loves: :berry, likes: :butter }, hunger: 100 }
+
+// A pancake that's one cell high, in stripes that are 10 wide.
+fn striped(kinds: [Cell; 6]) -> Pancake {
+  Pancake { columns: List.filled_by(width, x => List.filled(1, kinds[x / 10])) }
+}
+
+// Where the blade is when this rival calls, if nobody else does.
+fn call_position(rival: Rival, cake: Pancake, take round: Round) -> Int {
+  while not rival.is_calling(cake, round) { round.tick([]) }
+  round.blade
+}
+
+fn after_cut(at: Int, owner: Diner) -> Round {
+  var round = Round.new(0)
+  for _ in 0..at { round.tick([]) }
+  round.tick([owner])
+  round
+}
+
+test "a rival calls at an even share, and a hungrier one waits longer" {
+  cake = striped([Cell.plain; 6])
+  expect call_position(otto, cake, Round.new(0)) == 15
+  expect call_position(Rival { ..otto, hunger: 140 }, cake, Round.new(0)) == 21
+}
+
+test "a rival calls sooner on what they love, and waits through what they loathe" {
+  var kinds = [Cell.plain; 6]
+  kinds[0] = :berry
+  expect call_position(otto, striped(kinds), Round.new(0)) == 5
+  kinds[0] = :burnt
+  expect call_position(otto, striped(kinds), Round.new(0)) == 23
+}
+
+test "after a cut, a rival goes by what remains and how many share it" {
+  expect call_position(otto, striped([Cell.plain; 6]), after_cut(30, :you)) == 40
+}
+
+test "a rival who loathes all that remains takes the first sliver" {
+  var kinds = [Cell.burnt; 6]
+  kinds[0] = :plain
+  expect call_position(otto, striped(kinds), after_cut(10, :you)) == 11
+}
+
+test "a rival who has a piece doesn't call again" {
+  var round = after_cut(10, :otto)
+  while not round.is_over() {
+    expect not otto.is_calling(striped([Cell.plain; 6]), round)
+    round.tick([])
+  }
+}
