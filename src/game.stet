@@ -1,0 +1,129 @@
+// A whole game: the diners' tastes, the stack of pancakes and the scores.
+import random { Rng }
+import ./diner { Diner }
+import ./pancake { Pancake }
+import ./rival { Hunger, Rival }
+import ./round { Piece, Round }
+import ./taste { Taste }
+
+pub const pancake_count = 8
+
+// With these, a player who never calls seldom wins, and one who reads the rivals usually does.
+const hungers: [Hunger; 3] = [105, 115, 125]
+
+// Pancakes are numbered from 0.
+pub type Number = Int where 0 <= it < pancake_count
+
+// How many of the first `count` pancakes give this diner this place in the order of priority.
+spec fn times_placed(who: Diner, place: Int, count: Int) -> Int {
+  if count <= 0 { return 0 }
+  times_placed(who, place, count - 1) + if Int(who) == (count - 1 + place) % 4 { 1 } else { 0 }
+}
+
+// With the rotation that `round.priority` claims, every diner has every place equally often.
+pub proof fn priority_is_fair(who: Diner, place: Int) {
+  require 0 <= place < 4
+  claim times_placed(who, place, pancake_count) * 4 == pancake_count by {
+    unfold times_placed(who, place, pancake_count) 9
+  }
+}
+
+pub data Serving { cake: Pancake, round: Round }
+
+pub type Game {
+  pub readonly your_taste: Taste,
+  pub readonly rivals: List<Rival>,
+  // All of the game's pancakes, including those still to come.
+  pub readonly servings: List<Serving>,
+  pub readonly number: Number = 0,
+} where servings.size == pancake_count
+  // No rival can call in your name.
+  claim every rival in @rivals { rival.who != :you }
+  // Nobody's tastes change during a game.
+  claim every method { @your_taste == old @your_taste and @rivals == old @rivals }
+
+pub fn Game.new(edit rng: Rng) -> Game {
+  claim every number, serving in result.servings { serving.round == Round.new(number) }
+
+  tastes = taste.shuffled(edit rng)
+  var dealt = copy hungers
+  rng.shuffle(edit dealt)
+  rivals: List<Rival> = [
+    Rival { who: :mabel, taste: tastes[1], hunger: dealt[0] },
+    Rival { who: :otto, taste: tastes[2], hunger: dealt[1] },
+    Rival { who: :pip, taste: tastes[3], hunger: dealt[2] },
+  ]
+
+  var servings = List<Serving>()
+  for number in 0..pancake_count {
+    servings.push(Serving { cake: pancake.bake(edit rng), round: Round.new(number) })
+  }
+
+  Game { your_taste: tastes[0], rivals, servings }
+}
+
+// The pancake that's on the table.
+pub fn Game.serving(self) -> read Serving { @servings[@number] }
+
+pub fn Game.is_over(self) -> Bool { @number == pancake_count - 1 and @serving().round.is_over() }
+
+pub fn Game.taste_of(self, who: Diner) -> Taste {
+  if who == :you { return @your_taste }
+  (@rivals.first_where(rival => rival.who == who) else panic("every rival has a seat")).taste
+}
+
+// Who calls on this tick.
+fn Game.callers(self, are_you_calling: Bool) -> List<Diner> {
+  claim result.has(:you) == are_you_calling
+
+  serving = @serving()
+  var callers =
+    @rivals.filter(rival => rival.is_calling(serving.cake, serving.round)).map(rival => rival.who)
+  if are_you_calling { callers.push(:you) }
+  callers
+}
+
+pub fn Game.tick(edit self, are_you_calling: Bool) {
+  require not @serving().round.is_over()
+
+  // The other pancakes stay as they are, and no topping moves.
+  claim @number == old @number
+  claim every number, before in old @servings {
+    @servings[number].cake == before.cake and (number == @number or @servings[number] == before)
+  }
+
+  callers = @callers(are_you_calling)
+  @servings[@number].round.tick(callers)
+}
+
+// Whatever your tastes are, the same diners call.
+pub proof fn rivals_ignore_your_taste(game: Game, other: Taste, are_you_calling: Bool) {
+  claim Game { ..game, your_taste: other }.callers(are_you_calling) == game.callers(are_you_calling)
+}
+
+pub fn Game.serve_next(edit self) {
+  require @serving().round.is_over() and not @is_over()
+
+  @number += 1
+}
+
+// What a piece of this pancake is worth to this diner, whoever took it.
+pub fn Game.points(self, judge: Diner, cake: Pancake, piece: Piece) -> Int {
+  @taste_of(judge).points(cake, piece.from, piece.to)
+}
+
+// The points for this diner's own pieces. A pancake counts once it has all been shared out.
+pub fn Game.score(self, who: Diner) -> Int {
+  @servings.sum(serving => {
+    if serving.round.is_over() and serving.round.piece_of(who) is some(piece) {
+      @points(who, serving.cake, piece)
+    } else {
+      0
+    }
+  })
+}
+
+// The diners with the highest score.
+pub fn Game.leaders(self) -> List<Diner> {
+  Diner.all.filter(who => Diner.all.all(other => @score(other) <= @score(who)))
+}

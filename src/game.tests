@@ -1,0 +1,85 @@
+import ./pancake { width }
+
+fn seeded(seed: Int) -> Game {
+  var rng = random.new(seed)
+  Game.new(edit rng)
+}
+
+// Plays to the end, with you calling whenever `is_calling` says so.
+fn played(take game: Game, is_calling: fn(Game) -> Bool) -> Game {
+  while not game.is_over() {
+    if game.serving().round.is_over() { game.serve_next() }
+    game.tick(is_calling(game))
+  }
+
+  game
+}
+
+fn is_blade_past(game: Game, columns: Int) -> Bool {
+  game.serving().round.blade - game.serving().round.last_cut >= columns
+}
+
+test "every diner has a different taste" (seed: Int) {
+  game = seeded(seed)
+  tastes = Diner.all.map(who => game.taste_of(who))
+  expect tastes.all(taste => tastes.count(other => other == taste) == 1)
+}
+
+test "the pieces add up to 100 for everyone, and each diner scores their own" {
+  patience = each(1, 12, 20, width)
+  game = played(seeded(each(0..10)), now => is_blade_past(now, patience))
+  for who in Diner.all {
+    var own = 0
+    for serving in game.servings {
+      expect serving.round.pieces.sum(piece => game.points(who, serving.cake, piece)) == 100
+      for piece in serving.round.pieces {
+        if piece.owner == who { own += game.points(who, serving.cake, piece) }
+      }
+    }
+
+    expect game.score(who) == own
+  }
+}
+
+test "a game goes the same way whatever your tastes are" {
+  game = seeded(each(0..5))
+  var rng = random.new(0)
+  other = Game { ..game, your_taste: taste.shuffled(edit rng)[each(0..6)] }
+  expect played(other, now => is_blade_past(now, 14)).servings
+    == played(game, now => is_blade_past(now, 14)).servings
+}
+
+test "a pancake isn't scored until it's all shared out" {
+  var game = seeded(1)
+  while game.serving().round.pieces.is_empty() { game.tick(false) }
+  expect Diner.all.all(who => game.score(who) == 0) and game.leaders().size == 4
+}
+
+// Whether what's behind the blade is an even share of what remains, to your taste.
+fn is_even_share(game: Game) -> Bool {
+  you = Rival { who: :you, taste: game.your_taste, hunger: 100 }
+  you.is_calling(game.serving().cake, game.serving().round)
+}
+
+fn is_rival_close(game: Game) -> Bool {
+  serving = game.serving()
+  game.rivals.any(rival => {
+    serving.round.waiting.has(rival.who) and rival.temptation(serving.cake, serving.round) >= 90
+  })
+}
+
+fn wins_in_100(is_calling: fn(Game) -> Bool) -> Int {
+  var wins = 0
+  for seed in 0..100 {
+    if played(seeded(seed), is_calling).leaders().has(:you) { wins += 1 }
+  }
+
+  wins
+}
+
+test "it takes judgment to win" {
+  set_time_limit(120s)
+  expect wins_in_100(_ => false) < 10
+  expect wins_in_100(is_even_share) < 15
+  expect wins_in_100(game => is_even_share(game) and is_rival_close(game)) > 50
+}
