@@ -1,10 +1,49 @@
 // The state of the interface, and what the player can do to it.
 import random
-import ./pancake { Pancake }
+import ./game { Game }
 
-pub type App { pub readonly cake: Pancake }
+pub type Phase =
+  | ready  // The pancake is served, and the knife waits for the player to start it.
+  | gliding
+  | resting  // The knife has just cut. Calls aren't taken, so a late one can't buy a sliver.
+  | served
+
+pub type App {
+  pub readonly game: Game,
+  pub readonly phase: Phase = :ready,
+  // Whether the player has called since the last tick.
+  pub readonly is_calling: Bool = false,
+}
 
 pub fn App.new(seed: Int) -> App {
   var rng = random.new(seed)
-  App { cake: pancake.bake(edit rng) }
+  App { game: Game.new(edit rng) }
+}
+
+pub fn App.start_knife(edit self) { @phase = :gliding }
+
+pub fn App.are_you_in(self) -> Bool { @game.serving().round.waiting.has(:you) }
+
+// The call is settled at the next tick, before the knife moves, so it's for the piece on the
+// screen.
+pub fn App.say_when(edit self) {
+  if @phase == :gliding and @are_you_in() and @game.serving().round.has_offer() {
+    @is_calling = true
+  }
+}
+
+pub fn App.tick(edit self) {
+  pieces_before = @game.serving().round.pieces.size
+  @game.tick(@is_calling)
+  @is_calling = false
+  if @game.serving().round.pieces.size > pieces_before { @phase = :resting }
+}
+
+pub fn App.end_rest(edit self) {
+  @phase = if @game.serving().round.is_over() { :served } else { :gliding }
+}
+
+pub fn App.serve_next(edit self) {
+  @game.serve_next()
+  @phase = :ready
 }

@@ -15,7 +15,7 @@ test "q quits, and the terminal is put back" {
   run_as_written()
   Stdin.after(2s, "q")
   expect main() == 0 and Terminal.mode is :normal
-  expect Stdout.out.contains("When")  // Spaces are sent as moves of the cursor.
+  expect Stdout.out.contains("Pancake")
 }
 
 test "Ctrl-C isn't a success" {

@@ -1,6 +1,16 @@
-// Draws a pancake.
+// Draws a pancake, with the knife and the pieces that have been cut.
 import extra/tui { Color, Frame, Style }
-import ./pancake { Cell, Column, Pancake }
+import ./game { Serving }
+import ./paint
+import ./pancake { Cell, Column, height, width }
+import ./round { Round }
+
+// Where the uncut pancake is on the screen. The knife's handle is above it, and labels are below.
+const left = 12
+const top = 2
+const label_row = top + height
+
+const gap_at_cut = 2
 
 const batter: Color = :numbered(179)
 
@@ -19,12 +29,46 @@ pub table cell_style(cell: Cell) -> Style {
   :burnt  => Style { color: :numbered(233), background: :numbered(94) }
 }
 
-pub fn draw(edit frame: Frame, left: Int, top: Int, cake: Pancake) {
-  for x, column in cake.columns { draw_column(edit frame, left + x, top, column) }
+pub fn draw(edit frame: Frame, serving: Serving) {
+  round = serving.round
+  for x, column in serving.cake.columns { draw_column(edit frame, screen_column(round, x), column) }
+  for piece in round.pieces {
+    draw_label(edit frame, round, piece.from, piece.to, paint.name(piece.owner))
+  }
+
+  if not round.is_over() {
+    draw_knife(edit frame, screen_column(round, round.blade) - 1)
+  }
 }
 
-fn draw_column(edit frame: Frame, x: Int, top: Int, column: Column) {
+// Writes a label under these columns, in a bracket if there's room for one.
+pub fn draw_label(edit frame: Frame, round: Round, from: Int, to: Int, label: tui.Run) {
+  if from == to { return }
+  spare = to - from - label.text.size - 4
+  text = if spare >= 0 {
+    "└{"─".repeat(spare / 2)} {label.text} {"─".repeat(spare - spare / 2)}┘"
+  } else {
+    // It may reach into the gap after the piece, but not as far as the next label.
+    Text(label.text.first_bytes(to - from + gap_at_cut - 1))
+  }
+
+  frame.put(screen_column(round, from), label_row, text, label.style)
+}
+
+// What's behind the blade or a cut slides to the left, so that the knife never hides a cell.
+fn screen_column(round: Round, x: Int) -> Int {
+  cuts_ahead = round.pieces.count(piece => x < piece.to < width)
+  knife_ahead = if not round.is_over() and x < round.blade { 1 } else { 0 }
+  left + x - gap_at_cut * cuts_ahead - knife_ahead
+}
+
+fn draw_column(edit frame: Frame, x: Int, column: Column) {
   for at, cell in column {
     frame.put(x, top + pancake.top_row(column) + at, mark(cell), cell_style(cell))
   }
+}
+
+fn draw_knife(edit frame: Frame, x: Int) {
+  frame.put(x, top - 1, "█", Style { color: :numbered(130) })
+  for row in top..top + height { frame.put(x, row, "┃", paint.strong) }
 }

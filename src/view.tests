@@ -1,7 +1,117 @@
-// A Session runs the view with no terminal.
+// These tests play through a Session, which runs the view with no terminal.
+import ./diner { Diner }
+import ./round { Round }
 
-test "the screen shows the pancake and the keys" {
-  var state = App.new(1), session = ui.Session.new((80, 24))
-  frame = session.render((edit provider) => with ui.View = edit provider { show(edit state) })
-  expect frame.text().contains(each("●", "■", "▒", "quit"))
+type Player { state: App, session: ui.Session, screen: Text = "" }
+
+fn Player.new(seed: Int) -> Player {
+  var player = Player { state: App.new(seed), session: ui.Session.new((80, 24)) }
+  player.look()
+  player
+}
+
+fn Player.look(edit self) {
+  edit state = @state
+  @screen =
+    @session.render((edit provider) => with ui.View = edit provider { show(edit state) }).text()
+}
+
+fn Player.press(edit self, keys: Str) {
+  @session.send_keys(keys)
+  @look()
+}
+
+fn Player.wait(edit self, time: Duration) {
+  @session.advance(time)
+  @look()
+}
+
+fn Player.wait_ticks(edit self, ticks: Int) {
+  for _ in 0..ticks { @wait(tick_time) }
+}
+
+fn Player.wait_for_cut(edit self) {
+  while @state.phase == :gliding { @wait(tick_time) }
+}
+
+fn Player.round(self) -> Round { @state.game.serving().round }
+
+// A player who has just started the knife on the first pancake.
+fn started(seed: Int) -> Player {
+  var player = Player.new(seed)
+  player.press("\r")
+  player
+}
+
+test "the knife waits for Enter, and then keeps its pace whatever keys are pressed" {
+  var player = Player.new(1)
+  player.wait(1m)
+  expect player.round().blade == 0
+  player.press("\r")
+  for column in 1..=5 {
+    player.wait(tick_time / 2)
+    player.press("x\r")
+    player.wait(tick_time / 2)
+    expect player.round().blade == column
+  }
+}
+
+test "Space takes the piece that's on the screen, for the points that are on the screen" {
+  var player = started(1)
+  player.wait_ticks(7)
+  points = player.state.game.your_taste.points(player.state.game.serving().cake, 0, 7)
+  expect player.screen.contains("Behind the blade: {points} ")
+  player.press(" ")
+  expect player.screen.contains("WHEN!")
+  player.wait_ticks(1)
+  expect player.round().pieces == [round.Piece { owner: :you, from: 0, to: 7, callers: [:you] }]
+  expect player.screen.contains("You called first.")
+  expect player.screen.contains("Ties go to: Mabel > Otto > Pip")
+}
+
+test "a call that comes just after a rival's doesn't buy a sliver" {
+  var player = started(1)
+  player.wait_for_cut()
+  player.press(" ")
+  player.wait(rest_time)
+  player.press(" ")
+  player.wait_ticks(3)
+  expect player.state.are_you_in() and player.round().blade == player.round().last_cut + 3
+}
+
+test "a tie goes to whoever the screen lists first" {
+  var player = started(1)
+  for number in 0..4 {
+    // Find out when the first rival will call, and call on the same tick.
+    var rehearsal = copy player.state
+    while rehearsal.phase == :gliding { rehearsal.tick() }
+    cut = rehearsal.game.serving().round.pieces[0]
+    player.wait_ticks(cut.to)
+
+    order = player.screen.lines()[0].cut_text("Ties go to: ").1 else panic("no order is shown")
+    expect order.starts_with(Diner.all[number].title)
+    is_yours = order.cut_text("You").0.size < order.cut_text(cut.owner.title).0.size
+    winner = if is_yours { Diner.you } else { cut.owner }
+    player.press(" ")
+    player.wait_ticks(1)
+    expect player.round().pieces[0].owner == winner
+    expect player.screen.contains("called at once. {winner.title} had priority.")
+
+    player.wait_for_end()
+    player.press("\r\r")
+  }
+}
+
+fn Player.wait_for_end(edit self) {
+  while @state.phase is :gliding | :resting { @wait(rest_time) }
+}
+
+test "the knife and the cuts never hide a cell" {
+  var player = started(each(1..=3))
+  cells = player.state.game.serving().cake.columns.sum(column => column.size)
+  while not player.round().is_over() {
+    picture = player.screen.lines()[2..13].join("")
+    expect ["·", "●", "■", "▒"].sum(mark => picture.count(mark)) == cells
+    player.wait(rest_time)
+  }
 }
