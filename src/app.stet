@@ -1,12 +1,12 @@
 // The state of the interface, and what the player can do to it.
 import random
-import ./game { Game }
+import ./game { Game, Number }
 
 pub type Phase =
   | ready  // The pancake is served, and the knife waits for the player to start it.
   | gliding
-  | resting  // The knife has just cut. Calls aren't taken, so a late one can't buy a sliver.
-  | served
+  | resting        // The knife has just cut. Calls aren't taken, so a late one can't buy a sliver.
+  | table(Number)  // The table for this pancake, which may be an earlier one.
 
 pub type App {
   pub readonly game: Game,
@@ -40,7 +40,21 @@ pub fn App.tick(edit self) {
 }
 
 pub fn App.end_rest(edit self) {
-  @phase = if @game.serving().round.is_over() { :served } else { :gliding }
+  @phase = if @game.serving().round.is_over() { :table(@game.number) } else { :gliding }
+}
+
+// Lets the others finish the pancake at once.
+pub fn App.skip_to_table(edit self) {
+  require not @are_you_in()
+
+  while not @game.serving().round.is_over() { @game.tick(false) }
+  @phase = :table(@game.number)
+}
+
+pub fn App.show_table(edit self, number: Number) {
+  require @game.servings[number].round.is_over()
+
+  @phase = :table(number)
 }
 
 pub fn App.serve_next(edit self) {

@@ -1,9 +1,9 @@
 // Draws a pancake, with the knife and the pieces that have been cut.
-import extra/tui { Color, Frame, Style }
+import extra/tui { Color, Frame, Run, Style }
 import ./game { Serving }
 import ./paint
-import ./pancake { Cell, Column, height, width }
-import ./round { Round }
+import ./pancake { Cell, Column, Pancake, height, width }
+import ./round { Piece, Round }
 
 // Where the uncut pancake is on the screen. The knife's handle is above it, and labels are below.
 const left = 12
@@ -29,6 +29,21 @@ pub table cell_style(cell: Cell) -> Style {
   :burnt  => Style { color: :numbered(233), background: :numbered(94) }
 }
 
+// A cell as it looks on the pancake, for use in a line of text.
+pub fn swatch(cell: Cell) -> Run { paint.run(mark(cell), cell_style(cell)) }
+
+// How much of each topping a piece has.
+pub fn topping_counts(cake: Pancake, piece: Piece) -> List<Run> {
+  var runs = List<Run>()
+  for at, topping in pancake.toppings {
+    if at > 0 { runs.push(paint.run(" ")) }
+    count = pancake.count(cake.columns[piece.from..piece.to], topping)
+    runs += [swatch(topping), paint.run("{count}".pad_start(2))]
+  }
+
+  runs
+}
+
 pub fn draw(edit frame: Frame, serving: Serving) {
   round = serving.round
   for x, column in serving.cake.columns { draw_column(edit frame, screen_column(round, x), column) }
@@ -42,7 +57,7 @@ pub fn draw(edit frame: Frame, serving: Serving) {
 }
 
 // Writes a label under these columns, in a bracket if there's room for one.
-pub fn draw_label(edit frame: Frame, round: Round, from: Int, to: Int, label: tui.Run) {
+pub fn draw_label(edit frame: Frame, round: Round, from: Int, to: Int, label: Run) {
   if from == to { return }
   spare = to - from - label.text.size - 4
   text = if spare >= 0 {

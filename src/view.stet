@@ -1,8 +1,11 @@
 // Which screen is shown, and what each key and timer does.
 import extra/term_ui as ui
+import extra/tui { Frame }
 import ./app { App }
+import ./game { Number }
 import ./paint
 import ./play_screen
+import ./table_screen
 
 const tick_time = 280ms
 const rest_time = 1500ms
@@ -10,12 +13,19 @@ const rest_time = 1500ms
 // This runs again after every key or timer, so the state may change only inside a handler.
 pub fn show(edit state: App) {
   centered(() => {
-    ui.canvas(height: :fixed(paint.rows), (edit frame) => play_screen.draw(edit frame, state))
+    ui.canvas(height: :fixed(paint.rows), (edit frame) => draw(edit frame, state))
     ui.key_help()
   })
 
   handle_events(edit state)
   if ui.is_pressed(:char('q'), help: "quit") { ui.quit() }
+}
+
+fn draw(edit frame: Frame, state: App) {
+  match state.phase {
+    :ready | :gliding | :resting => play_screen.draw(edit frame, state)
+    :table(number) => table_screen.draw(edit frame, state.game, number)
+  }
 }
 
 fn centered(children: fn()) {
@@ -33,12 +43,29 @@ fn handle_events(edit state: App) {
   match state.phase {
     :ready => if ui.is_pressed(:enter, help: "start the knife") { state.start_knife() }
     :gliding => {
-      if state.are_you_in() and ui.is_pressed(:char(' '), help: "say when") { state.say_when() }
+      knife_keys(edit state)
       if ui.every("knife", tick_time) { state.tick() }
     }
-    :resting => if ui.after("rest", rest_time) { state.end_rest() }
-    :served => if not state.game.is_over() and ui.is_pressed(:enter, help: "next pancake") {
-      state.serve_next()
+    :resting => {
+      knife_keys(edit state)
+      if ui.after("rest", rest_time) { state.end_rest() }
     }
+    :table(number) => table_keys(edit state, number)
+  }
+}
+
+fn knife_keys(edit state: App) {
+  if state.are_you_in() {
+    if ui.is_pressed(:char(' '), help: "say when") { state.say_when() }
+  } else if ui.is_pressed(:enter, help: "skip to the table") {
+    state.skip_to_table()
+  }
+}
+
+fn table_keys(edit state: App, number: Number) {
+  if not state.game.is_over() and ui.is_pressed(:enter, help: "next pancake") { state.serve_next() }
+  if number > 0 and ui.is_pressed(:left, help: "earlier table") { state.show_table(number - 1) }
+  if number < state.game.number and ui.is_pressed(:right, help: "later table") {
+    state.show_table(number + 1)
   }
 }

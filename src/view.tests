@@ -2,6 +2,9 @@
 import ./diner { Diner }
 import ./round { Round }
 
+const left_key = "\x1b[D"
+const right_key = "\x1b[C"
+
 type Player { state: App, session: ui.Session, screen: Text = "" }
 
 fn Player.new(seed: Int) -> Player {
@@ -32,6 +35,10 @@ fn Player.wait_ticks(edit self, ticks: Int) {
 
 fn Player.wait_for_cut(edit self) {
   while @state.phase == :gliding { @wait(tick_time) }
+}
+
+fn Player.wait_for_end(edit self) {
+  while @state.phase is :gliding | :resting { @wait(rest_time) }
 }
 
 fn Player.round(self) -> Round { @state.game.serving().round }
@@ -102,10 +109,6 @@ test "a tie goes to whoever the screen lists first" {
   }
 }
 
-fn Player.wait_for_end(edit self) {
-  while @state.phase is :gliding | :resting { @wait(rest_time) }
-}
-
 test "the knife and the cuts never hide a cell" {
   var player = started(each(1..=3))
   cells = player.state.game.serving().cake.columns.sum(column => column.size)
@@ -114,4 +117,55 @@ test "the knife and the cuts never hide a cell" {
     expect ["·", "●", "■", "▒"].sum(mark => picture.count(mark)) == cells
     player.wait(rest_time)
   }
+}
+
+test "the table shows what every piece was worth to every diner" {
+  var player = started(each(1..=4))
+  player.wait_ticks(9)
+  player.press(" ")
+  player.wait_for_end()
+
+  serving = player.state.game.serving()
+  for at, judge in Diner.all {
+    taste = player.state.game.taste_of(judge)
+    words = player.screen.lines()[17 + at].words().list()
+    expect words.size == 6 and words[0] == judge.title
+    var total = 0
+    for place, piece in serving.round.pieces {
+      word = words[1 + place]
+      points = word.trim_prefix("[").trim_suffix("]").to_int() else panic("{word} isn't a number")
+      exact = 100.0 * F64(taste.worth(serving.cake.columns[piece.from..piece.to]))
+        / F64(taste.worth(serving.cake.columns))
+      expect (F64(points) - exact).abs() < 1.0
+      expect (word == "[{words[5]}]") == (piece.owner == judge)
+      total += points
+    }
+
+    expect total == 100
+  }
+}
+
+test "skipping to the table doesn't change who gets what" {
+  var patient = started(1), hasty = started(1)
+  patient.wait_ticks(5)
+  patient.press(" ")
+  patient.wait_for_end()
+  hasty.wait_ticks(5)
+  hasty.press(" ")
+  hasty.wait_ticks(1)
+  hasty.press("\r")
+  expect hasty.screen == patient.screen
+}
+
+test "the arrows go through the tables so far" {
+  var player = started(1)
+  player.wait_for_end()
+  player.press("\r\r")
+  player.wait_for_end()
+  player.press(left_key.repeat(3))
+  expect player.screen.contains("Pancake 1 of 8")
+  player.press(right_key.repeat(3))
+  expect player.screen.contains("Pancake 2 of 8")
+  player.press("{left_key}\r")
+  expect player.screen.contains("Pancake 3 of 8")
 }
