@@ -1,6 +1,7 @@
 // The screen on which a pancake is cut.
 import extra/tui { Frame, Run }
 import ./app { App }
+import ./cards
 import ./game { Game }
 import ./paint { faint, run, strong }
 import ./pancake { width }
@@ -25,6 +26,7 @@ pub fn draw(edit frame: Frame, state: App) {
   }
 
   paint.put_centered(edit frame, message_row, message(state))
+  cards.draw(edit frame, state.game)
 }
 
 // What the piece behind the blade is worth to the player.
@@ -56,7 +58,7 @@ fn message(state: App) -> List<Run> {
 
 // Says who called for the latest cut, and who got any leftovers.
 fn cut_message(round: Round) -> List<Run> {
-  piece = round.pieces.last_where(cut => not cut.callers.is_empty()) else panic("there was a cut")
+  piece = round.latest_call() else panic("there was a cut")
   var runs = paint.names(piece.callers, ", ")
   if piece.callers.size == 1 {
     runs.push(run(" called first."))

@@ -60,6 +60,11 @@ pub fn Round.piece_of(self, who: Diner) -> Piece? {
   @pieces.first_where(piece => piece.owner == who)
 }
 
+// The last piece that someone called for.
+pub fn Round.latest_call(self) -> Piece? {
+  @pieces.last_where(piece => not piece.callers.is_empty())
+}
+
 // A call for nothing isn't heard. At the far rim there's nothing to wait for, so everyone calls.
 spec fn is_heard(round: Round, calls: [Diner], who: Diner) -> Bool {
   round.blade == width or (round.last_cut < round.blade and calls.has(who))

@@ -11,6 +11,11 @@ pub type CellWorth = Int where 0 <= it <= 8
 pub data Taste { loves: Cell, likes: Cell }
   where loves != :plain and likes != :plain and loves != likes
 
+pub fn Taste.loathes(self) -> Cell {
+  if @loves != :berry and @likes != :berry { return :berry }
+  if @loves != :butter and @likes != :butter { :butter } else { :burnt }
+}
+
 pub fn Taste.cell_worth(self, cell: Cell) -> CellWorth {
   if cell == @loves { 8 } else if cell == @likes { 3 } else if cell == :plain { 1 } else { 0 }
 }

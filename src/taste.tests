@@ -8,6 +8,11 @@ fn strip() -> Pancake {
 
 expect berry_lover.worth(strip().columns) == 80 + 30 + 0 + 30
 
+test "the topping that a diner loathes is worth nothing to them" {
+  var rng = random.new(0)
+  expect shuffled(edit rng).all(taste => taste.cell_worth(taste.loathes()) == 0)
+}
+
 test "the same piece is worth different points to different diners" {
   expect berry_lover.points(strip(), 0, 10) == 57
   expect Taste { loves: :burnt, likes: :berry }.points(strip(), 0, 10) == 21

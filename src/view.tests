@@ -169,3 +169,18 @@ test "the arrows go through the tables so far" {
   player.press("{left_key}\r")
   expect player.screen.contains("Pancake 3 of 8")
 }
+
+test "rivals fidget more and more until one of them calls" {
+  var player = started(1), seen = ""
+  expect player.screen.count("relaxed") == 3
+  while player.state.phase == :gliding {
+    seen += player.screen
+    player.wait_ticks(1)
+  }
+
+  expect ["leaning in", "drumming", "on edge!"].all(caption => seen.contains(caption))
+  expect not seen.contains("WHEN!") and player.screen.contains("WHEN!")
+  player.wait(rest_time)
+  player.wait_ticks(1)
+  expect player.screen.count("eating") == 1
+}

@@ -1,0 +1,110 @@
+// The row of diners below the pancake: the player's tastes, and each rival's fidgeting.
+import extra/tui { Frame, Style }
+import ./diner { Diner }
+import ./game { Game, Serving }
+import ./paint { faint, run }
+import ./pancake { Cell }
+import ./plate
+import ./rival { Rival }
+import ./tells { Mood }
+
+const top = 16
+const your_width = 13
+const rival_width = 19
+const gap = 2
+
+// A rival's portrait. The hands take turns between two drawings as the knife moves.
+data Pose { eyes: Str, mouth: Str, hands: [Str; 2], caption: Str, style: Style = Style {} }
+
+const alarmed = Style { color: :red, bold: true }
+
+table mood_pose(mood: Mood) -> Pose {
+  :relaxed  => Pose { eyes: "-", mouth: "_", hands: [" `-=-' "; 2], caption: "relaxed", style: faint }
+  :watchful => Pose { eyes: "o", mouth: "_", hands: [" m   m "; 2], caption: "leaning in" }
+  :restless => Pose { eyes: "o", mouth: "~", hands: [" m   w ", " w   m "], caption: "drumming", style: Style { color: :yellow } }
+  :on_edge  => Pose { eyes: "O", mouth: "o", hands: ["\\|   | ", " |   |/"], caption: "on edge!", style: alarmed }
+}
+
+const calling = Pose {
+  eyes: "^",
+  mouth: "O",
+  hands: ["\\|   |/"; 2],
+  caption: "WHEN!",
+  style: paint.strong,
+}
+
+const eating = Pose {
+  eyes: "^",
+  mouth: "u",
+  hands: [" -E  m ", "  -E m "],
+  caption: "eating",
+  style: faint,
+}
+
+table hair(who: Diner) -> Str {
+  :you or :mabel => " @@@@@ "
+  :otto          => "_|===|_"
+  :pip           => "  \\|/  "
+}
+
+table cell_name(cell: Cell) -> Str {
+  :plain  => "plain"
+  :berry  => "berries"
+  :butter => "butter"
+  :burnt  => "burnt"
+}
+
+pub fn draw(edit frame: Frame, current: Game) {
+  draw_heading(edit frame, 1, your_width, current, :you)
+  taste = current.your_taste
+  frame.put(1, top + 1, "Your tastes", faint)
+  for at, cell in [taste.loves, taste.likes, :plain, taste.loathes()] {
+    line = run(" {cell_name(cell).pad_end(your_width - 3)}{taste.cell_worth(cell)}")
+    frame.put_row(1, top + 2 + at, [plate.swatch(cell), line])
+  }
+
+  for at, rival in current.rivals {
+    left = 2 + your_width + gap + at * (rival_width + gap)
+    draw_heading(edit frame, left, rival_width, current, rival.who)
+    draw_portrait(edit frame, left, rival, current.serving())
+  }
+}
+
+fn draw_heading(edit frame: Frame, left: Int, width: Int, current: Game, who: Diner) {
+  frame.put(left, top, "─".repeat(width), faint)
+  frame.put_row(left, top, [paint.name(who), run(" ")])
+  paint.put_right(edit frame, left + width, top, [run(" {current.score(who)}", paint.strong)])
+}
+
+fn draw_portrait(edit frame: Frame, left: Int, rival: Rival, serving: Serving) {
+  round = serving.round
+  var pose = pose_of(rival, serving)
+  if round.waiting.has(rival.who) and tells.reaction(rival, serving.cake, round) is some(reaction) {
+    (eyes, remark) = match reaction {
+      :delight => ("*", "\"Mmm!\"")
+      :disgust => ("x", "\"Ugh.\"")
+    }
+
+    pose.eyes = eyes
+    frame.put(left + 8, top + 1, remark, paint.usual)
+  }
+
+  style = paint.diner_style(rival.who)
+  frame.put(left, top + 1, hair(rival.who), style)
+  frame.put(left, top + 2, "( {pose.eyes}{pose.mouth}{pose.eyes} )", style)
+  frame.put(left, top + 3, pose.hands[round.blade % 2], style)
+  frame.put(left + 8, top + 2, pose.caption, pose.style)
+}
+
+fn pose_of(rival: Rival, serving: Serving) -> Pose {
+  round = serving.round
+  if not round.has_offer() and round.latest_call() is some(piece) and piece.callers.has(rival.who) {
+    return calling
+  }
+
+  if round.waiting.has(rival.who) {
+    mood_pose(tells.mood(rival, serving.cake, round))
+  } else {
+    eating
+  }
+}
