@@ -1,4 +1,5 @@
-// The row of diners below the pancake: the player's tastes, and each rival's fidgeting.
+// The row of diners below the pancake: the player's tastes, and each rival's fidgeting and past
+// choices.
 import extra/tui { Frame, Style }
 import ./diner { Diner }
 import ./game { Game, Serving }
@@ -12,6 +13,7 @@ const top = 16
 const your_width = 13
 const rival_width = 19
 const gap = 2
+const choices_shown = 3
 
 // A rival's portrait. The hands take turns between two drawings as the knife moves.
 data Pose { eyes: Str, mouth: Str, hands: [Str; 2], caption: Str, style: Style = Style {} }
@@ -67,6 +69,7 @@ pub fn draw(edit frame: Frame, current: Game) {
     left = 2 + your_width + gap + at * (rival_width + gap)
     draw_heading(edit frame, left, rival_width, current, rival.who)
     draw_portrait(edit frame, left, rival, current.serving())
+    draw_choices(edit frame, left, current, rival.who)
   }
 }
 
@@ -106,5 +109,21 @@ fn pose_of(rival: Rival, serving: Serving) -> Pose {
     mood_pose(tells.mood(rival, serving.cake, round))
   } else {
     eating
+  }
+}
+
+// The diner's latest pieces, newest first: the pancake's number, the toppings, and how many columns
+// the diner waited for. Leftovers weren't a choice, so they say so.
+fn draw_choices(edit frame: Frame, left: Int, current: Game, who: Diner) {
+  var shown = 0
+  for number, serving in reverse current.servings {
+    if shown == choices_shown { return }
+    piece = serving.round.piece_of(who) else continue
+    size = if piece.callers.is_empty() { " rest" } else { " ↔{piece.to - piece.from}" }
+    line = [run("#{number + 1} ", faint)]
+      + plate.topping_counts(serving.cake, piece)
+      + [run(size, faint)]
+    frame.put_row(left, top + 4 + shown, line)
+    shown += 1
   }
 }

@@ -1,5 +1,6 @@
 // These tests play through a Session, which runs the view with no terminal.
 import ./diner { Diner }
+import ./pancake
 import ./round { Round }
 
 const left_key = "\x1b[D"
@@ -183,4 +184,27 @@ test "rivals fidget more and more until one of them calls" {
   player.wait(rest_time)
   player.wait_ticks(1)
   expect player.screen.count("eating") == 1
+}
+
+test "each rival's last three pieces are listed, newest first" {
+  var player = started(1)
+  for _ in 0..4 {
+    player.wait_ticks(3)
+    player.press(" ")
+    player.wait_for_end()
+    player.press("\r\r")
+  }
+
+  expect not player.screen.contains("#1") and player.screen.count(" rest") == 3
+  for at, number in [3, 2, 1] {
+    serving = player.state.game.servings[number]
+    for piece in serving.round.pieces.filter(taken => taken.owner != :you) {
+      counts = pancake.toppings.map(topping => {
+        "{pancake.count(serving.cake.columns[piece.from..piece.to], topping)}".pad_start(2)
+      })
+
+      line = "#{number + 1} ●{counts[0]} ■{counts[1]} ▒{counts[2]}"
+      expect player.screen.lines()[20 + at].contains(line)
+    }
+  }
 }
