@@ -1,5 +1,5 @@
 // The state of the interface, and what the player can do to it.
-import random
+import random { Rng }
 import ./game { Game, Number }
 
 pub type Phase =
@@ -7,17 +7,20 @@ pub type Phase =
   | gliding
   | resting        // The knife has just cut. Calls aren't taken, so a late one can't buy a sliver.
   | table(Number)  // The table for this pancake, which may be an earlier one.
+  | final
 
 pub type App {
   pub readonly game: Game,
   pub readonly phase: Phase = :ready,
   // Whether the player has called since the last tick.
   pub readonly is_calling: Bool = false,
+  rng: Rng,
 }
 
 pub fn App.new(seed: Int) -> App {
   var rng = random.new(seed)
-  App { game: Game.new(edit rng) }
+  first = Game.new(edit rng)
+  App { game: first, rng }
 }
 
 pub fn App.start_knife(edit self) { @phase = :gliding }
@@ -57,7 +60,16 @@ pub fn App.show_table(edit self, number: Number) {
   @phase = :table(number)
 }
 
-pub fn App.serve_next(edit self) {
-  @game.serve_next()
+pub fn App.leave_table(edit self) {
+  if @game.is_over() {
+    @phase = :final
+  } else {
+    @game.serve_next()
+    @phase = :ready
+  }
+}
+
+pub fn App.play_again(edit self) {
+  @game = Game.new(edit @rng)
   @phase = :ready
 }

@@ -4,7 +4,6 @@ import extra/tui { Frame, Style }
 import ./diner { Diner }
 import ./game { Game, Serving }
 import ./paint { faint, run }
-import ./pancake { Cell }
 import ./plate
 import ./rival { Rival }
 import ./tells { Mood }
@@ -49,19 +48,12 @@ table hair(who: Diner) -> Str {
   :pip           => "  \\|/  "
 }
 
-table cell_name(cell: Cell) -> Str {
-  :plain  => "plain"
-  :berry  => "berries"
-  :butter => "butter"
-  :burnt  => "burnt"
-}
-
 pub fn draw(edit frame: Frame, current: Game) {
   draw_heading(edit frame, 1, your_width, current, :you)
   taste = current.your_taste
   frame.put(1, top + 1, "Your tastes", faint)
   for at, cell in [taste.loves, taste.likes, :plain, taste.loathes()] {
-    line = run(" {cell_name(cell).pad_end(your_width - 3)}{taste.cell_worth(cell)}")
+    line = run(" {plate.cell_name(cell).pad_end(your_width - 3)}{taste.cell_worth(cell)}")
     frame.put_row(1, top + 2 + at, [plate.swatch(cell), line])
   }
 

@@ -22,7 +22,14 @@ pub table mark(cell: Cell) -> Str {
   :burnt  => "▒"
 }
 
-pub table cell_style(cell: Cell) -> Style {
+pub table cell_name(cell: Cell) -> Str {
+  :plain  => "plain"
+  :berry  => "berries"
+  :butter => "butter"
+  :burnt  => "burnt"
+}
+
+table cell_style(cell: Cell) -> Style {
   :plain  => Style { color: :numbered(173), background: batter }
   :berry  => Style { color: :numbered(54), background: batter }
   :butter => Style { color: :numbered(230), background: :numbered(227) }

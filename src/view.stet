@@ -2,6 +2,7 @@
 import extra/term_ui as ui
 import extra/tui { Frame }
 import ./app { App }
+import ./final_screen
 import ./game { Number }
 import ./paint
 import ./play_screen
@@ -25,6 +26,7 @@ fn draw(edit frame: Frame, state: App) {
   match state.phase {
     :ready | :gliding | :resting => play_screen.draw(edit frame, state)
     :table(number) => table_screen.draw(edit frame, state.game, number)
+    :final => final_screen.draw(edit frame, state.game)
   }
 }
 
@@ -51,6 +53,10 @@ fn handle_events(edit state: App) {
       if ui.after("rest", rest_time) { state.end_rest() }
     }
     :table(number) => table_keys(edit state, number)
+    :final => {
+      if ui.is_pressed(:char('n'), help: "new game") { state.play_again() }
+      if ui.is_pressed(:left, help: "tables") { state.show_table(state.game.number) }
+    }
   }
 }
 
@@ -63,7 +69,8 @@ fn knife_keys(edit state: App) {
 }
 
 fn table_keys(edit state: App, number: Number) {
-  if not state.game.is_over() and ui.is_pressed(:enter, help: "next pancake") { state.serve_next() }
+  next = if state.game.is_over() { "final scores" } else { "next pancake" }
+  if ui.is_pressed(:enter, help: next) { state.leave_table() }
   if number > 0 and ui.is_pressed(:left, help: "earlier table") { state.show_table(number - 1) }
   if number < state.game.number and ui.is_pressed(:right, help: "later table") {
     state.show_table(number + 1)

@@ -208,3 +208,31 @@ test "each rival's last three pieces are listed, newest first" {
     }
   }
 }
+
+test "the eighth table leads to the final scores, and from there to a new game" {
+  var player = Player.new(1)
+  for number in 1..=8 {
+    expect player.screen.contains("Pancake {number} of 8")
+    player.press("\r")
+    player.wait_for_end()
+    player.press("\r")
+  }
+
+  finished = player.state.game
+  lines = player.screen.lines()
+  var above = 800
+  for line in lines[6..10] {
+    numbers = line.words().filter_map(word => word.to_int())
+    expect numbers.size == 9 and numbers[..8].sum() == numbers[8] and numbers[8] <= above
+    above = numbers[8]
+  }
+
+  winner = lines[6].words().first() else panic("nobody is listed")
+  expect lines[2].trim() == "{winner} ate best."
+
+  player.press(left_key)
+  expect player.screen.contains("Pancake 8 of 8")
+  player.press("\rn")
+  expect player.screen.contains("Pancake 1 of 8") and player.state.game.score(:you) == 0
+  expect player.state.game.servings[0].cake != finished.servings[0].cake
+}

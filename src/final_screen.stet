@@ -1,0 +1,64 @@
+// The screen at the end of a game: who won, and what everyone's tastes were.
+import extra/tui { Frame, Run }
+import ./diner { Diner }
+import ./game { Game }
+import ./paint { faint, run, strong }
+import ./plate
+
+const scores_row = 5
+const tastes_row = 13
+
+pub fn draw(edit frame: Frame, current: Game) {
+  paint.put_centered(edit frame, 2, verdict(current.leaders()))
+
+  frame.put(12, scores_row, "Pancake", faint)
+  for number in 0..game.pancake_count {
+    paint.put_right(edit frame, score_end(number), scores_row, [run("#{number + 1}", faint)])
+  }
+
+  paint.put_right(edit frame, 68, scores_row, [run("Score", faint)])
+  frame.put(22, tastes_row, "Loves       Likes       Loathes     Waits for", faint)
+  for place, who in Diner.all.sorted_by(each => -current.score(each)) {
+    draw_scores(edit frame, scores_row + 1 + place, current, who)
+    draw_tastes(edit frame, tastes_row + 1 + place, current, who)
+  }
+}
+
+fn verdict(leaders: [Diner]) -> List<Run> {
+  ending = match leaders {
+    [:you] => " ate best. Well called!"
+    [_] => " ate best."
+    else => " ate equally well."
+  }
+
+  paint.names(leaders, " and ") + [run(ending, strong)]
+}
+
+fn score_end(number: Int) -> Int { 24 + 5 * number }
+
+fn draw_scores(edit frame: Frame, row: Int, current: Game, who: Diner) {
+  frame.put_row(12, row, [paint.name(who)])
+  for number, serving in current.servings {
+    piece = serving.round.piece_of(who) else panic("every pancake has been shared out")
+    points = current.points(who, serving.cake, piece)
+    paint.put_right(edit frame, score_end(number), row, [run("{points}")])
+  }
+
+  paint.put_right(edit frame, 68, row, [run("{current.score(who)}", strong)])
+}
+
+fn draw_tastes(edit frame: Frame, row: Int, current: Game, who: Diner) {
+  frame.put_row(12, row, [paint.name(who)])
+  taste = current.taste_of(who)
+  for at, cell in [taste.loves, taste.likes, taste.loathes()] {
+    frame.put_row(22 + 12 * at, row, [plate.swatch(cell), run(" {plate.cell_name(cell)}")])
+  }
+
+  if current.rivals.first_where(rival => rival.who == who) is some(rival) {
+    frame.put(58, row, "share +{rival.hunger - 100}%", paint.usual)
+  }
+}
+
+test "a shared first place names all who share it" {
+  expect verdict([:you, :pip]).map(each => each.text).join("") == "You and Pip ate equally well."
+}
