@@ -14,6 +14,8 @@ pub type App {
   pub readonly phase: Phase = :ready,
   // Whether the player has called since the last tick.
   pub readonly is_calling: Bool = false,
+  pub is_paused: Bool = false,
+  pub is_help_open: Bool = true,
   rng: Rng,
 }
 

@@ -37,6 +37,7 @@ fn offered_points(current: Game) -> Int {
 
 fn message(state: App) -> List<Run> {
   round = state.game.serving().round
+  if state.is_paused { return [run("Paused.", strong)] }
   if state.phase == :ready {
     return [run("Look it over, then press Enter to start the knife.")]
   }

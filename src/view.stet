@@ -4,6 +4,7 @@ import extra/tui { Frame }
 import ./app { App }
 import ./final_screen
 import ./game { Number }
+import ./help_screen
 import ./paint
 import ./play_screen
 import ./table_screen
@@ -13,16 +14,25 @@ const rest_time = 1500ms
 
 // This runs again after every key or timer, so the state may change only inside a handler.
 pub fn show(edit state: App) {
-  centered(() => {
-    ui.canvas(height: :fixed(paint.rows), (edit frame) => draw(edit frame, state))
-    ui.key_help()
+  ui.with_size((columns, rows) => {
+    if columns < paint.columns or rows <= paint.rows {
+      ui.text("The game is waiting for a window of at least {paint.columns} by {paint.rows + 1}.")
+      ui.key_help()
+    } else {
+      centered(() => {
+        ui.canvas(height: :fixed(paint.rows), (edit frame) => draw(edit frame, state))
+        ui.key_help()
+      })
+
+      handle_events(edit state)
+    }
   })
 
-  handle_events(edit state)
   if ui.is_pressed(:char('q'), help: "quit") { ui.quit() }
 }
 
 fn draw(edit frame: Frame, state: App) {
+  if state.is_help_open { return help_screen.draw(edit frame) }
   match state.phase {
     :ready | :gliding | :resting => play_screen.draw(edit frame, state)
     :table(number) => table_screen.draw(edit frame, state.game, number)
@@ -41,7 +51,27 @@ fn centered(children: fn()) {
   ui.spacer()
 }
 
+// A timer runs only while the view asks for it, so the knife stands still during a pause or the
+// help.
 fn handle_events(edit state: App) {
+  if state.is_help_open {
+    if ui.is_pressed(:enter, help: "play") or ui.is_pressed(:escape) or ui.is_pressed(:char('?')) {
+      state.is_help_open = false
+    }
+
+    return
+  }
+
+  if state.is_paused {
+    if ui.is_pressed(:char('p'), help: "carry on") { state.is_paused = false }
+  } else {
+    phase_events(edit state)
+  }
+
+  if ui.is_pressed(:char('?'), help: "help") { state.is_help_open = true }
+}
+
+fn phase_events(edit state: App) {
   match state.phase {
     :ready => if ui.is_pressed(:enter, help: "start the knife") { state.start_knife() }
     :gliding => {
@@ -66,6 +96,8 @@ fn knife_keys(edit state: App) {
   } else if ui.is_pressed(:enter, help: "skip to the table") {
     state.skip_to_table()
   }
+
+  if ui.is_pressed(:char('p'), help: "pause") { state.is_paused = true }
 }
 
 fn table_keys(edit state: App, number: Number) {

@@ -8,9 +8,10 @@ const right_key = "\x1b[C"
 
 type Player { state: App, session: ui.Session, screen: Text = "" }
 
+// A player who has read the help, and is looking at the first pancake.
 fn Player.new(seed: Int) -> Player {
   var player = Player { state: App.new(seed), session: ui.Session.new((80, 24)) }
-  player.look()
+  player.press("\r")
   player
 }
 
@@ -235,4 +236,52 @@ test "the eighth table leads to the final scores, and from there to a new game" 
   player.press("\rn")
   expect player.screen.contains("Pancake 1 of 8") and player.state.game.score(:you) == 0
   expect player.state.game.servings[0].cake != finished.servings[0].cake
+}
+
+test "the knife stands still and takes no calls during a pause or the help" {
+  (key, shown) = each(("p", "Paused."), ("?", "A knife glides"))
+  var player = started(1)
+  player.wait_ticks(4)
+  player.press("{key} ")
+  player.wait_ticks(50)
+  expect player.screen.contains(shown) and player.round().blade == 4
+  player.press(key)
+  player.wait_ticks(1)
+  expect player.round().blade == 5
+}
+
+test "the knife waits while the window is too small to show it" {
+  var player = started(1)
+  player.wait_ticks(4)
+  player.session.resize(each((79, 24), (80, 23)))
+  player.look()
+  player.wait_ticks(50)
+  expect player.screen.contains("80 by 24") and player.round().blade == 4
+  player.session.resize((200, 60))
+  player.look()
+  player.wait_ticks(1)
+  expect player.screen.contains("Pancake 1 of 8") and player.round().blade == 5
+}
+
+test "no mix of keys, waits and resizes breaks the game" (seed: Int, steps: List<u8>) {
+  keys = ["\r", "\r", "\r", " ", " ", "pp", "p", "??", "?", "n", left_key, right_key]
+  var player = Player.new(seed)
+  tastes = Diner.all.map(who => player.state.game.taste_of(who))
+  for step in steps.first_items(60) {
+    match step % 16 {
+      12 | 13 => player.wait_ticks(step / 32)
+      14 => {
+        // A key and a timer arrive together.
+        player.session.advance(rest_time)
+        player.press(keys[step / 16 % keys.size])
+      }
+      15 => player.session.resize(
+        if step < 200 { (80 + step / 16, 24) } else { (Int(step) - 200, 3) }
+      )
+      else => player.press(keys[step % 16])
+    }
+
+    expect Diner.all.map(who => player.state.game.taste_of(who)) == tastes
+    if player.state.phase is :table(_) | :final { expect player.round().is_over() }
+  }
 }

@@ -8,10 +8,12 @@ import tasks
 import extra/tui
 
 // Plays the program's output on `screen`, which is a terminal emulator, until that shows `text`.
-fn wait_for(terminal: net.Conn, edit screen: tui.Pane, text: Str) {
+// It types `typing` after each piece of output.
+fn wait_for(terminal: net.Conn, edit screen: tui.Pane, text: Str, typing: Str = "") {
   while not screen.frame(0).text().contains(text) {
     output = tasks.limit_waits(10s, () => terminal.next()) catch _ { none }
     _ = screen.push(output else panic("it didn't show {text}, but {screen.frame(0).text()}"))
+    terminal.add(typing.bytes)
   }
 }
 
@@ -25,13 +27,16 @@ fn main() {
     input_permit: exec.any_input(),
   }
 
-  // To pass arguments, write "{program} ARG" in place of `program`.
   :started(child) = exec.start(program, options) else panic("it didn't start")
   terminal = Exec.stream(child, :input) else panic("it has no terminal")
   var screen = tui.Pane.new(80, 24, 0)
+  wait_for(terminal, edit screen, "A knife glides")
+  terminal.add("\r".bytes)
   wait_for(terminal, edit screen, "Pancake 1 of 8")
   terminal.add("\r".bytes)
-  wait_for(terminal, edit screen, "called")
+  wait_for(terminal, edit screen, "skip to the table", typing: " ")
+  terminal.add("\r".bytes)
+  wait_for(terminal, edit screen, "What every piece was worth")
   terminal.add("q".bytes)
 
   // Read to the end, since it can't end while the terminal's buffer is full.

@@ -1,0 +1,33 @@
+// The screen that opens the game and explains it.
+import extra/tui { Frame }
+import ./game
+import ./paint { run }
+import ./pancake
+import ./plate
+
+const rules = """
+  A knife glides across a pancake. Press Space to take everything behind
+  the blade, and leave the round. Wait, and your piece grows, unless a
+  rival calls first. The last diner left gets all that remains.
+
+  Everyone likes the toppings differently, but a whole pancake is worth
+  100 points to each. The most points after {game.pancake_count} pancakes wins.
+
+  Rivals keep their tastes all game, so study them:
+    - They go from relaxed to leaning in, drumming and on edge as their
+      call gets nearer. Some are jumpier than others.
+    - They say "Mmm!" or "Ugh." as the knife passes a topping.
+    - Their last pieces are listed: which pancake, how much of each
+      topping, and how many columns (↔) they waited for.
+
+  If calls come on the same tick, the order at the top right decides.
+  It rotates with each pancake.
+  """
+
+pub fn draw(edit frame: Frame) {
+  paint.put_centered(edit frame, 1, [run("S A Y   W H E N   T O   C U T", paint.strong)])
+  legend =
+    pancake.toppings.flat_map(cell => [plate.swatch(cell), run(" {plate.cell_name(cell)}   ")])
+  paint.put_centered(edit frame, 3, [run("   ")] + legend)
+  for row, line in rules.lines() { frame.put(5, 5 + row, line, paint.usual) }
+}
