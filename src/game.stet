@@ -112,6 +112,26 @@ pub fn Game.points(self, judge: Diner, cake: Pancake, piece: Piece) -> Int {
   @taste_of(judge).points(cake, piece.from, piece.to)
 }
 
+// The most valuable piece that you could have had from this pancake, by calling at the right time.
+pub fn Game.best_piece(self, number: Number) -> Piece {
+  cake = @servings[number].cake
+  var quiet = copy self
+  quiet.number = number
+  quiet.servings[number].round = Round.new(number)
+
+  // Replay the pancake with you keeping quiet, and see what a call would have won on each tick.
+  var pieces = List<Piece>()
+  while quiet.serving().round.waiting.has(:you) {
+    var trial = copy quiet.serving().round
+    trial.tick(quiet.callers(true))
+    if trial.piece_of(:you) is some(piece) { pieces.push(piece) }
+    quiet.tick(false)
+  }
+
+  if quiet.serving().round.piece_of(:you) is some(rest) { pieces.push(rest) }
+  pieces.max_by(piece => @points(:you, cake, piece)) else panic("every diner gets a piece")
+}
+
 // The points for this diner's own pieces. A pancake counts once it has all been shared out.
 pub fn Game.score(self, who: Diner) -> Int {
   @servings.sum(serving => {

@@ -55,6 +55,28 @@ test "a pancake isn't scored until it's all shared out" {
   expect Diner.all.all(who => game.score(who) == 0) and game.leaders().size == 4
 }
 
+test "the best piece is the best of all the ticks on which you could start calling" {
+  var game = seeded(each(0..6))
+  while not game.is_over() {
+    if game.serving().round.is_over() { game.serve_next() }
+    cake = game.serving().cake
+    var most = 0
+    for patience in 0..width + 4 {
+      var trial = copy game, ticks = 0
+      while trial.serving().round.waiting.has(:you) {
+        trial.tick(ticks >= patience)
+        ticks += 1
+      }
+
+      piece = trial.serving().round.piece_of(:you) else panic("you have no piece")
+      most = max(most, game.points(:you, cake, piece))
+    }
+
+    while not game.serving().round.is_over() { game.tick(false) }
+    expect game.points(:you, cake, game.best_piece(game.number)) == most
+  }
+}
+
 // Whether what's behind the blade is an even share of what remains, to your taste.
 fn is_even_share(game: Game) -> Bool {
   you = Rival { who: :you, taste: game.your_taste, hunger: 100 }

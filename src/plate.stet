@@ -77,6 +77,13 @@ pub fn draw_label(edit frame: Frame, round: Round, from: Int, to: Int, label: Ru
   frame.put(screen_column(round, from), label_row, text, label.style)
 }
 
+// Marks the columns of a piece that might have been cut.
+pub fn mark_above(edit frame: Frame, round: Round, piece: Piece) {
+  for x in piece.from..piece.to {
+    frame.put(screen_column(round, x), top - 1, "▾", paint.faint)
+  }
+}
+
 // What's behind the blade or a cut slides to the left, so that the knife never hides a cell.
 fn screen_column(round: Round, x: Int) -> Int {
   cuts_ahead = round.pieces.count(piece => x < piece.to < width)

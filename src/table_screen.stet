@@ -10,6 +10,7 @@ const header_row = 15
 const first_diner_row = header_row + 2
 const first_piece_end = 26
 const piece_width = 15
+const hindsight_row = 22
 
 pub fn draw(edit frame: Frame, current: Game, number: Number) {
   serving = current.servings[number]
@@ -29,6 +30,25 @@ pub fn draw(edit frame: Frame, current: Game, number: Number) {
   for at, piece in serving.round.pieces {
     draw_piece(edit frame, first_piece_end + at * piece_width, current, serving, piece)
   }
+
+  draw_hindsight(edit frame, current, number)
+}
+
+// Compares the player's piece with the best that they could have had.
+fn draw_hindsight(edit frame: Frame, current: Game, number: Number) {
+  serving = current.servings[number]
+  yours = serving.round.piece_of(:you) else panic("the pancake has been shared out")
+  best = current.best_piece(number)
+  best_points = current.points(:you, serving.cake, best)
+  if current.points(:you, serving.cake, yours) == best_points {
+    praise = run("Perfect timing! You couldn't have done better.", paint.diner_style(:you))
+    return paint.put_centered(edit frame, hindsight_row, [praise])
+  }
+
+  plate.mark_above(edit frame, serving.round, best)
+  how = if best.callers.is_empty() { "Keeping quiet" } else { "The best call" }
+  advice = run("{how} would have won you {best_points}, for the part marked ▾▾▾.")
+  paint.put_centered(edit frame, hindsight_row, [advice])
 }
 
 fn draw_piece(edit frame: Frame, end: Int, current: Game, serving: Serving, piece: Piece) {

@@ -285,3 +285,25 @@ test "no mix of keys, waits and resizes breaks the game" (seed: Int, steps: List
     if player.state.phase is :table(_) | :final { expect player.round().is_over() }
   }
 }
+
+test "the table says what the best call was, and making that call is perfect timing" {
+  var hasty = started(7)
+  hasty.wait_ticks(1)
+  hasty.press(" ")
+  hasty.wait_for_end()
+  best = hasty.state.game.best_piece(0)
+  expect hasty.screen.contains("would have won you")
+  expect hasty.screen.lines()[1].count("▾") == best.to - best.from
+
+  var patient = started(7)
+  while patient.state.are_you_in() {
+    if patient.round().last_cut == best.from and patient.round().blade == best.to {
+      patient.press(" ")
+    }
+
+    patient.wait_ticks(1)
+  }
+
+  patient.wait_for_end()
+  expect patient.screen.contains("Perfect timing!")
+}
