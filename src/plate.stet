@@ -36,6 +36,14 @@ table cell_style(cell: Cell) -> Style {
   :burnt  => Style { color: :numbered(233), background: :numbered(94) }
 }
 
+// A topping's color in a line of text, with no batter behind it.
+table ink(cell: Cell) -> Color {
+  :plain  => batter
+  :berry  => :numbered(135)
+  :butter => :numbered(220)
+  :burnt  => :numbered(137)
+}
+
 // A cell as it looks on the pancake, for use in a line of text.
 pub fn swatch(cell: Cell) -> Run { paint.run(mark(cell), cell_style(cell)) }
 
@@ -45,7 +53,8 @@ pub fn topping_counts(cake: Pancake, piece: Piece) -> List<Run> {
   for at, topping in pancake.toppings {
     if at > 0 { runs.push(paint.run(" ")) }
     count = pancake.count(cake.columns[piece.from..piece.to], topping)
-    runs += [swatch(topping), paint.run("{count}".pad_start(2))]
+    style = Style { color: ink(topping), dim: count == 0 }
+    runs.push(paint.run(mark(topping) + "{count}".pad_end(2), style))
   }
 
   runs

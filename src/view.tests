@@ -201,7 +201,7 @@ test "each rival's last three pieces are listed, newest first" {
     serving = player.state.game.servings[number]
     for piece in serving.round.pieces.filter(taken => taken.owner != :you) {
       counts = pancake.toppings.map(topping => {
-        "{pancake.count(serving.cake.columns[piece.from..piece.to], topping)}".pad_start(2)
+        "{pancake.count(serving.cake.columns[piece.from..piece.to], topping)}".pad_end(2)
       })
 
       line = "#{number + 1} ●{counts[0]} ■{counts[1]} ▒{counts[2]}"
