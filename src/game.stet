@@ -88,17 +88,42 @@ pub fn Game.tick(edit self, are_you_calling: Bool) {
 
   // The other pancakes stay as they are, and no topping moves.
   claim @number == old @number
-  claim every number, before in old @servings {
-    @servings[number].cake == before.cake and (number == @number or @servings[number] == before)
+  claim every number, earlier in old @servings {
+    @servings[number].cake == earlier.cake and (number == @number or @servings[number] == earlier)
+  }
+
+  // No piece is forced on you while there's pancake ahead and two rivals to share it with.
+  spec before = (old @serving()).round
+  claim if not are_you_calling
+      and before.waiting.has(:you)
+      and before.waiting.size > 2
+      and before.blade < pancake.width {
+    @serving().round.waiting.has(:you)
+  }
+
+  // If you're first in priority, nobody can beat you to a piece that you call for.
+  claim if are_you_calling and before.has_offer() and before.waiting[0] == :you {
+    @serving().round.pieces.any(
+      piece => piece.owner == :you and piece.from == before.last_cut and piece.to == before.blade
+    )
   }
 
   callers = @callers(are_you_calling)
   @servings[@number].round.tick(callers)
 }
 
-// Whatever your tastes are, the same diners call.
+// This is for the proof below.
+fn after_tick(take game: Game, are_you_calling: Bool) -> List<Serving> {
+  game.tick(are_you_calling)
+  game.servings
+}
+
+// Whatever your tastes are, the same diners call, and the tick ends the same way.
 pub proof fn rivals_ignore_your_taste(game: Game, other: Taste, are_you_calling: Bool) {
+  require not game.serving().round.is_over()
   claim Game { ..game, your_taste: other }.callers(are_you_calling) == game.callers(are_you_calling)
+  claim after_tick(Game { ..game, your_taste: other }, are_you_calling)
+    == after_tick(game, are_you_calling)
 }
 
 pub fn Game.serve_next(edit self) {
