@@ -16,3 +16,23 @@
 5. The table is honest: the pieces add up to the whole pancake for every diner, and each diner
    scores what their own piece is worth to them.
 6. The knife moves one column a tick until someone calls, so every pancake comes to an end.
+
+## Other rules
+- A cell is worth 8 to a diner who loves its topping, 3 if they like it, 0 if they loathe it, and 1
+  if it's plain. No two diners have the same tastes, and someone may well love the burnt patches.
+- A rival calls once the piece is worth an even share of what remains, plus 5%, 15% or 25% of that
+  share. Each game deals those three margins at random. A rival who loathes all that remains calls
+  at once.
+- Fidgeting is never a bluff, but it shows early on Pip and late on Otto.
+- The knife moves a column every 280 ms. A call counts on the next tick, for the piece on the screen.
+- After a cut, the knife rests for 1.5 s. Space does nothing then, or while nothing is behind the
+  blade, so a late call doesn't buy a sliver.
+- A diner who loses a tie stays in, and has to call again.
+- The last diner in gets all that remains, at once.
+- If the knife reaches the far rim, everyone still in counts as calling. The first in priority gets
+  what's there, and the others get empty pieces.
+- Points are rounded at the cuts, so that they add up to 100. Two like pieces may differ by a point.
+- A pancake is scored when it's all shared out. An earlier table shows the scores as they are now.
+- Diners with the same final score share the win.
+- The knife stands still during a pause or the help, and while the window is too small.
+- Nothing is saved, and q quits without asking.

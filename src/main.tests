@@ -35,3 +35,25 @@ test "it says so if there's no terminal" {
   Terminal.attached = false
   expect main() == 1 and Log.lines.any(line => line.contains("can't use the terminal"))
 }
+
+// Returns all that the program draws up to the first pancake.
+fn opening(seed: Str) -> List<u8> {
+  Env.arguments = ["--seed", seed]
+  Stdout.out.clear()
+  Stdin.after(1s, "\r")
+  Stdin.after(2s, "q")
+  expect main() == 0
+  Stdout.out
+}
+
+test "the same seed serves the same pancake" {
+  run_as_written()
+  first = opening("7")
+  expect opening("7") == first and opening("8") != first
+}
+
+test "a seed has to be a number" {
+  run_as_written()
+  Env.arguments = ["--seed", "x"]
+  expect main() == 2
+}
