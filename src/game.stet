@@ -23,9 +23,7 @@ spec fn times_placed(who: Diner, place: Int, count: Int) -> Int {
 // With the rotation that `round.priority` claims, every diner has every place equally often.
 pub proof fn priority_is_fair(who: Diner, place: Int) {
   require 0 <= place < 4
-  claim times_placed(who, place, pancake_count) * 4 == pancake_count by {
-    unfold times_placed(who, place, pancake_count) 9
-  }
+  claim times_placed(who, place, pancake_count) * 4 == pancake_count
 }
 
 pub data Serving { cake: Pancake, round: Round }
