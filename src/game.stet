@@ -37,6 +37,8 @@ pub type Game {
 } where servings.size == pancake_count
   // No rival can call in your name.
   claim every rival in @rivals { rival.who != :you }
+  // Each of the other seats has one rival.
+  claim @rivals.size == 3 and every seat, rival in @rivals { Int(rival.who) == seat + 1 }
   // Nobody's tastes change during a game.
   claim every method { @your_taste == old @your_taste and @rivals == old @rivals }
 
@@ -73,12 +75,24 @@ pub fn Game.taste_of(self, who: Diner) -> Taste {
 // Who calls on this tick.
 fn Game.callers(self, are_you_calling: Bool) -> List<Diner> {
   claim result.has(:you) == are_you_calling
+  claim every rival in @rivals {
+    result.has(rival.who) == rival.is_calling(@serving().cake, @serving().round)
+  }
 
   serving = @serving()
   var callers =
     @rivals.filter(rival => rival.is_calling(serving.cake, serving.round)).map(rival => rival.who)
   if are_you_calling { callers.push(:you) }
   callers
+}
+
+// Whether this diner counts as calling on the next tick, if they're still in.
+spec fn speaks_up(game: Game, are_you_calling: Bool, who: Diner) -> Bool {
+  serving = game.serving()
+  if serving.round.blade == pancake.width { return true }
+  if serving.round.blade == serving.round.last_cut { return false }
+  if who == :you { return are_you_calling }
+  game.rivals.any(each => each.who == who and rival.has_enough(each, serving.cake, serving.round))
 }
 
 pub fn Game.tick(edit self, are_you_calling: Bool) {
@@ -106,7 +120,44 @@ pub fn Game.tick(edit self, are_you_calling: Bool) {
     )
   }
 
+  // If nobody speaks up, the knife moves one column and nothing is cut.
+  claim if every who in before.waiting { not speaks_up(old self, are_you_calling, who) } {
+    @serving().round.blade == before.blade + 1
+      and @serving().round.last_cut == before.last_cut
+      and @serving().round.pieces == before.pieces
+      and @serving().round.waiting == before.waiting
+  }
+
+  // Otherwise the first of them in order of priority takes just what's behind the blade, and the
+  // others play on from there in the same order.
+  claim every place, who in before.waiting {
+    if speaks_up(old self, are_you_calling, who) and every ahead in 0..place {
+      not speaks_up(old self, are_you_calling, before.waiting[ahead])
+    } {
+      @serving().round.pieces.get(before.pieces.size) is some(piece)
+        and piece.owner == who
+        and piece.from == before.last_cut
+        and piece.to == before.blade
+        and if before.waiting.size > 2 {
+          @serving().round.waiting == before.waiting[..place] + before.waiting[place + 1..]
+            and @serving().round.blade == before.blade
+        }
+    }
+  }
+
+  // The piece lists those who spoke up for it, and nobody else.
+  claim if @serving().round.pieces.get(before.pieces.size) is some(piece) {
+    every who: Diner {
+      piece.callers.has(who)
+        == (before.waiting.has(who) and speaks_up(old self, are_you_calling, who))
+    }
+  }
+
   callers = @callers(are_you_calling)
+  prove every who in before.waiting {
+    round.is_heard(before, callers, who) == speaks_up(self, are_you_calling, who)
+  }
+
   @servings[@number].round.tick(callers)
 }
 
@@ -122,6 +173,12 @@ pub proof fn rivals_ignore_your_taste(game: Game, other: Taste, are_you_calling:
   claim Game { ..game, your_taste: other }.callers(are_you_calling) == game.callers(are_you_calling)
   claim after_tick(Game { ..game, your_taste: other }, are_you_calling)
     == after_tick(game, are_you_calling)
+}
+
+// A rival can't pounce on your call: they call, or don't, just as if you'd kept quiet.
+pub proof fn rivals_ignore_your_call(game: Game, who: Diner) {
+  require who != :you
+  claim game.callers(true).has(who) == game.callers(false).has(who)
 }
 
 pub fn Game.serve_next(edit self) {

@@ -10,7 +10,17 @@ pub type Hunger = Int where 100 <= it < 200
 
 pub data Rival { who: Diner, taste: Taste, hunger: Hunger }
 
+// Whether what's behind the blade has reached an even share of what remains, plus this rival's
+// margin.
+pub spec fn has_enough(rival: Rival, cake: Pancake, round: Round) -> Bool {
+  100 * rival.taste.worth(cake.columns[round.last_cut..round.blade]) * round.waiting.size
+    >= rival.hunger * rival.taste.worth(cake.columns[round.last_cut..])
+}
+
 pub fn Rival.is_calling(self, cake: Pancake, round: Round) -> Bool {
+  claim result
+    == (round.waiting.has(@who) and round.last_cut < round.blade and has_enough(self, cake, round))
+
   // A rival never settles for less than an even share of what remains.
   claim if result {
     @taste.worth(cake.columns[round.last_cut..round.blade]) * round.waiting.size

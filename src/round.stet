@@ -66,7 +66,7 @@ pub fn Round.latest_call(self) -> Piece? {
 }
 
 // A call for nothing isn't heard. At the far rim there's nothing to wait for, so everyone calls.
-spec fn is_heard(round: Round, calls: [Diner], who: Diner) -> Bool {
+pub spec fn is_heard(round: Round, calls: [Diner], who: Diner) -> Bool {
   round.blade == width or (round.last_cut < round.blade and calls.has(who))
 }
 
@@ -95,6 +95,11 @@ pub fn Round.tick(edit self, calls: [Diner]) {
           @is_over()
         }
     }
+  }
+
+  // The piece lists all who were heard, in order of priority.
+  claim if @pieces.get((old @pieces).size) is some(piece) {
+    piece.callers == (old @waiting).filter(who => is_heard(old self, calls, who))
   }
 
   // Nobody loses a piece that they already have.
