@@ -41,8 +41,14 @@ pub type Game {
   claim @rivals.size == 3 and every seat, rival in @rivals { Int(rival.who) == seat + 1 }
   // Nobody's tastes change during a game.
   claim every method { @your_taste == old @your_taste and @rivals == old @rivals }
+  // The pancakes are served in turn. Each is whole until then, and is shared out before the next.
+  claim every earlier in 0..@number { @servings[earlier].round.is_over() }
+  claim every later in @number + 1..pancake_count {
+    @servings[later].round.waiting == round.priority(later) and @servings[later].round.blade == 0
+  }
 
 pub fn Game.new(edit rng: Rng) -> Game {
+  claim result.number == 0
   claim every number, serving in result.servings { serving.round == Round.new(number) }
 
   tastes = taste.shuffled(edit rng)
@@ -72,14 +78,13 @@ pub fn Game.taste_of(self, who: Diner) -> Taste {
   (@rivals.first_where(rival => rival.who == who) else panic("every rival has a seat")).taste
 }
 
-// Who calls on this tick.
-fn Game.callers(self, are_you_calling: Bool) -> List<Diner> {
+// Who calls on this pancake's next tick.
+fn Game.callers(self, serving: Serving, are_you_calling: Bool) -> List<Diner> {
   claim result.has(:you) == are_you_calling
   claim every rival in @rivals {
-    result.has(rival.who) == rival.is_calling(@serving().cake, @serving().round)
+    result.has(rival.who) == rival.is_calling(serving.cake, serving.round)
   }
 
-  serving = @serving()
   var callers =
     @rivals.filter(rival => rival.is_calling(serving.cake, serving.round)).map(rival => rival.who)
   if are_you_calling { callers.push(:you) }
@@ -153,7 +158,7 @@ pub fn Game.tick(edit self, are_you_calling: Bool) {
     }
   }
 
-  callers = @callers(are_you_calling)
+  callers = @callers(@serving(), are_you_calling)
   prove every who in before.waiting {
     round.is_heard(before, callers, who) == speaks_up(self, are_you_calling, who)
   }
@@ -170,7 +175,8 @@ fn after_tick(take game: Game, are_you_calling: Bool) -> List<Serving> {
 // Whatever your tastes are, the same diners call, and the tick ends the same way.
 pub proof fn rivals_ignore_your_taste(game: Game, other: Taste, are_you_calling: Bool) {
   require not game.serving().round.is_over()
-  claim Game { ..game, your_taste: other }.callers(are_you_calling) == game.callers(are_you_calling)
+  claim Game { ..game, your_taste: other }.callers(game.serving(), are_you_calling)
+    == game.callers(game.serving(), are_you_calling)
   claim after_tick(Game { ..game, your_taste: other }, are_you_calling)
     == after_tick(game, are_you_calling)
 }
@@ -178,11 +184,12 @@ pub proof fn rivals_ignore_your_taste(game: Game, other: Taste, are_you_calling:
 // A rival can't pounce on your call: they call, or don't, just as if you'd kept quiet.
 pub proof fn rivals_ignore_your_call(game: Game, who: Diner) {
   require who != :you
-  claim game.callers(true).has(who) == game.callers(false).has(who)
+  claim game.callers(game.serving(), true).has(who) == game.callers(game.serving(), false).has(who)
 }
 
 pub fn Game.serve_next(edit self) {
   require @serving().round.is_over() and not @is_over()
+  claim @number == old @number + 1 and @servings == old @servings
 
   @number += 1
 }
@@ -195,20 +202,18 @@ pub fn Game.points(self, judge: Diner, cake: Pancake, piece: Piece) -> Int {
 // The most valuable piece that you could have had from this pancake, by calling at the right time.
 pub fn Game.best_piece(self, number: Number) -> Piece {
   cake = @servings[number].cake
-  var quiet = copy self
-  quiet.number = number
-  quiet.servings[number].round = Round.new(number)
+  var quiet = Serving { cake, round: Round.new(number) }
 
   // Replay the pancake with you keeping quiet, and see what a call would have won on each tick.
   var pieces = List<Piece>()
-  while quiet.serving().round.waiting.has(:you) {
-    var trial = copy quiet.serving().round
-    trial.tick(quiet.callers(true))
+  while quiet.round.waiting.has(:you) {
+    var trial = copy quiet.round
+    trial.tick(@callers(quiet, true))
     if trial.piece_of(:you) is some(piece) { pieces.push(piece) }
-    quiet.tick(false)
+    quiet.round.tick(@callers(quiet, false))
   }
 
-  if quiet.serving().round.piece_of(:you) is some(rest) { pieces.push(rest) }
+  if quiet.round.piece_of(:you) is some(rest) { pieces.push(rest) }
   pieces.max_by(piece => @points(:you, cake, piece)) else panic("every diner gets a piece")
 }
 
