@@ -18,6 +18,25 @@ pub type App {
   pub is_help_open: Bool = true,
   rng: Rng,
 }
+  // Only saying when makes a call, and it doesn't outlast the tick that it was made for. So if you
+  // lose a tie, you have to call again.
+  claim every method except [say_when] {
+    if @is_calling { old @is_calling and @game == old @game }
+  }
+  // A call is only ever pending for a piece that you could take.
+  claim if @is_calling { can_call(@game, @phase) }
+  // What's on the screen suits the state of the game, so no table is shown early.
+  claim match @phase {
+    :ready | :gliding => not @game.serving().round.is_over()
+    :resting => not @game.serving().round.has_offer()
+    :table(number) => @game.servings[number].round.is_over() and @game.serving().round.is_over()
+    :final => @game.is_over()
+  }
+
+spec fn can_call(current: Game, phase: Phase) -> Bool {
+  round = current.serving().round
+  phase == :gliding and round.waiting.has(:you) and round.last_cut < round.blade
+}
 
 pub fn App.new(seed: Int) -> App {
   var rng = random.new(seed)
@@ -25,19 +44,41 @@ pub fn App.new(seed: Int) -> App {
   App { game: first, rng }
 }
 
-pub fn App.start_knife(edit self) { @phase = :gliding }
+pub fn App.start_knife(edit self) {
+  require @phase == :ready
+  claim @game == old @game and @phase == :gliding
+
+  @phase = :gliding
+}
 
 pub fn App.are_you_in(self) -> Bool { @game.serving().round.waiting.has(:you) }
 
 // The call is settled at the next tick, before the knife moves, so it's for the piece on the
 // screen.
 pub fn App.say_when(edit self) {
+  claim @is_calling == can_call(@game, @phase)
+  claim @game == old @game and @phase == old @phase
+
   if @phase == :gliding and @are_you_in() and @game.serving().round.has_offer() {
     @is_calling = true
   }
 }
 
 pub fn App.tick(edit self) {
+  require @phase == :gliding
+
+  // The game moves on by one tick, with your call if you made one.
+  claim @game.servings == game.after_tick(old @game, old @is_calling)
+  claim @game.number == (old @game).number and not @is_calling
+
+  // The knife rests after a cut, and at no other time.
+  claim @phase
+    == if @game.serving().round.pieces == (old @game).serving().round.pieces {
+      Phase.gliding
+    } else {
+      :resting
+    }
+
   pieces_before = @game.serving().round.pieces.size
   @game.tick(@is_calling)
   @is_calling = false
@@ -45,6 +86,9 @@ pub fn App.tick(edit self) {
 }
 
 pub fn App.end_rest(edit self) {
+  require @phase == :resting
+  claim @game == old @game
+
   @phase = if @game.serving().round.is_over() { :table(@game.number) } else { :gliding }
 }
 
@@ -57,12 +101,16 @@ pub fn App.skip_to_table(edit self) {
 }
 
 pub fn App.show_table(edit self, number: Number) {
-  require @game.servings[number].round.is_over()
+  require @game.servings[number].round.is_over() and @game.serving().round.is_over()
+  claim @game == old @game and @phase == :table(number)
 
   @phase = :table(number)
 }
 
 pub fn App.leave_table(edit self) {
+  require @phase is :table(_)
+  claim @game.servings == (old @game).servings
+
   if @game.is_over() {
     @phase = :final
   } else {
@@ -72,6 +120,8 @@ pub fn App.leave_table(edit self) {
 }
 
 pub fn App.play_again(edit self) {
+  require @phase == :final
+
   @game = Game.new(edit @rng)
   @phase = :ready
 }

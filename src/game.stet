@@ -166,8 +166,8 @@ pub fn Game.tick(edit self, are_you_calling: Bool) {
   @servings[@number].round.tick(callers)
 }
 
-// This is for the proof below.
-fn after_tick(take game: Game, are_you_calling: Bool) -> List<Serving> {
+// This is for claims, which can't call a method that edits.
+pub fn after_tick(take game: Game, are_you_calling: Bool) -> List<Serving> {
   game.tick(are_you_calling)
   game.servings
 }

@@ -45,6 +45,12 @@ fn Player.wait_for_end(edit self) {
 
 fn Player.round(self) -> Round { @state.game.serving().round }
 
+fn Player.first_cut_if_quiet(self) -> round.Piece {
+  var rehearsal = copy @state
+  while rehearsal.phase == :gliding { rehearsal.tick() }
+  rehearsal.game.serving().round.pieces[0]
+}
+
 // A player who has just started the knife on the first pancake.
 fn started(seed: Int) -> Player {
   var player = Player.new(seed)
@@ -92,9 +98,7 @@ test "a tie goes to whoever the screen lists first" {
   var player = started(1)
   for number in 0..4 {
     // Find out when the first rival will call, and call on the same tick.
-    var rehearsal = copy player.state
-    while rehearsal.phase == :gliding { rehearsal.tick() }
-    cut = rehearsal.game.serving().round.pieces[0]
+    cut = player.first_cut_if_quiet()
     player.wait_ticks(cut.to)
 
     order = player.screen.lines()[0].cut_text("Ties go to: ").1 else panic("no order is shown")
@@ -109,6 +113,25 @@ test "a tie goes to whoever the screen lists first" {
     player.wait_for_end()
     player.press("\r\r")
   }
+}
+
+test "if you lose a tie, you stay in and have to call again" {
+  // On the second pancake, you're last in priority.
+  var player = started(each(1..=3))
+  player.wait_for_end()
+  player.press("\r\r")
+  player.wait_ticks(player.first_cut_if_quiet().to)
+  player.press(" ")
+  player.wait_ticks(1)
+  expect player.screen.contains(", You called at once.") and player.state.are_you_in()
+
+  player.wait(rest_time)
+  player.wait_ticks(3)
+  expect player.state.are_you_in() and not player.screen.contains("WHEN!")
+  player.press(" ")
+  player.wait_ticks(1)
+  piece = player.round().pieces[1]
+  expect piece.owner == :you and piece.to - piece.from == 3
 }
 
 test "the knife and the cuts never hide a cell" {
