@@ -74,6 +74,11 @@ pub fn Game.serving(self) -> read Serving { @servings[@number] }
 pub fn Game.is_over(self) -> Bool { @number == pancake_count - 1 and @serving().round.is_over() }
 
 pub fn Game.taste_of(self, who: Diner) -> Taste {
+  claim if who == :you { result == @your_taste }
+  claim every rival in @rivals {
+    if rival.who == who { result == rival.taste }
+  }
+
   if who == :you { return @your_taste }
   (@rivals.first_where(rival => rival.who == who) else panic("every rival has a seat")).taste
 }
@@ -196,7 +201,28 @@ pub fn Game.serve_next(edit self) {
 
 // What a piece of this pancake is worth to this diner, whoever took it.
 pub fn Game.points(self, judge: Diner, cake: Pancake, piece: Piece) -> Int {
+  claim result == @taste_of(judge).points(cake, piece.from, piece.to)
+
   @taste_of(judge).points(cake, piece.from, piece.to)
+}
+
+// A finished pancake has four pieces, and to any taste they add up to the whole of it.
+pub proof fn table_adds_up(judge: Taste, cake: Pancake, finished: Round) {
+  require finished.is_over() and judge.worth(cake.columns) > 0
+
+  spec pieces = finished.pieces
+  claim pieces.size == 4
+  claim judge.points(cake, pieces[0].from, pieces[0].to)
+      + judge.points(cake, pieces[1].from, pieces[1].to)
+      + judge.points(cake, pieces[2].from, pieces[2].to)
+      + judge.points(cake, pieces[3].from, pieces[3].to)
+    == taste.whole_points
+
+  prove pieces[0].from == 0 and pieces[3].to == pancake.width
+  prove pieces[1].from == pieces[0].to
+  prove pieces[2].from == pieces[1].to
+  prove pieces[3].from == pieces[2].to
+  taste.pieces_add_up(judge, cake, pieces[0].to, pieces[1].to, pieces[2].to)
 }
 
 // The most valuable piece that you could have had from this pancake, by calling at the right time.
@@ -217,18 +243,36 @@ pub fn Game.best_piece(self, number: Number) -> Piece {
   pieces.max_by(piece => @points(:you, cake, piece)) else panic("every diner gets a piece")
 }
 
-// The points for this diner's own pieces. A pancake counts once it has all been shared out.
-pub fn Game.score(self, who: Diner) -> Int {
-  @servings.sum(serving => {
-    if serving.round.is_over() and serving.round.piece_of(who) is some(piece) {
-      @points(who, serving.cake, piece)
-    } else {
-      0
+// The points for this diner's own piece. A pancake counts once it has all been shared out.
+fn Game.earned(self, who: Diner, serving: Serving) -> Int {
+  claim if serving.round.is_over() {
+    every piece in serving.round.pieces {
+      if piece.owner == who { result == @points(who, serving.cake, piece) }
     }
-  })
+  } else {
+    result == 0
+  }
+
+  if serving.round.is_over() and serving.round.piece_of(who) is some(piece) {
+    @points(who, serving.cake, piece)
+  } else {
+    0
+  }
+}
+
+pub fn Game.score(self, who: Diner) -> Int {
+  claim result == @servings.sum(serving => @earned(who, serving))
+
+  @servings.sum(serving => @earned(who, serving))
 }
 
 // The diners with the highest score.
 pub fn Game.leaders(self) -> List<Diner> {
+  claim every who: Diner {
+    result.has(who) == every other: Diner { @score(other) <= @score(who) }
+  }
+
+  claim not result.is_empty()
+
   Diner.all.filter(who => Diner.all.all(other => @score(other) <= @score(who)))
 }

@@ -28,6 +28,9 @@ const scatters = [
 ]
 
 pub fn bake(edit rng: Rng) -> Pancake {
+  // Plain pancake is worth something to everyone, so there's always a whole to take a share of.
+  claim every column in result.columns { column.first() == :plain }
+
   var columns = List.filled_by(width, x => plain_column(x))
   for scatter in scatters {
     for _ in 0..scatter.patches { add_patch(edit columns, scatter, edit rng) }
@@ -46,12 +49,16 @@ pub fn count(columns: [Column], kind: Cell) -> Int {
 
 // The columns' heights follow an ellipse.
 fn plain_column(x: Int) -> Column {
+  claim result.first() == :plain
+
   from_center = F64(2 * x + 1 - width) / F64(width)
   reach = (1.0 - from_center * from_center).sqrt() * F64(height) / 2.0
   List.filled(2 * reach.to_int_clamped(0, height / 2) + 1, Cell.plain)
 }
 
 fn add_patch(edit columns: [Column], scatter: Scatter, edit rng: Rng) {
+  claim every x, column in columns { column.first() == (old columns)[x].first() }
+
   center_x = rng.between(4, width - 5)
   center_y = top_row(columns[center_x]) + rng.between(1, columns[center_x].size - 2)
   for x in 0..columns.size {

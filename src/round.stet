@@ -30,6 +30,12 @@ pub type Round {
     @pieces.count(piece => piece.from <= column < piece.to)
       == if column < @last_cut { 1 } else { 0 }
   }
+  // Each piece starts where the one before it ends.
+  claim every at, piece in @pieces {
+    piece.from == if at == 0 { 0 } else { @pieces[at - 1].to }
+  }
+  claim @last_cut == if @pieces.last() is some(piece) { piece.to } else { 0 }
+  claim @waiting.size + @pieces.size == 4
   // Nothing is left on the plate at the end.
   claim if @waiting.is_empty() { @last_cut == width }
   // Nobody waits alone.

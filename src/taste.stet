@@ -12,6 +12,8 @@ pub data Taste { loves: Cell, likes: Cell }
   where loves != :plain and likes != :plain and loves != likes
 
 pub fn Taste.loathes(self) -> Cell {
+  claim result != :plain and result != @loves and result != @likes
+
   if @loves != :berry and @likes != :berry { return :berry }
   if @loves != :butter and @likes != :butter { :butter } else { :burnt }
 }
