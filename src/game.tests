@@ -1,3 +1,4 @@
+import ./model { Model, Plan }
 import ./pancake { width }
 
 fn seeded(seed: Int) -> Game {
@@ -23,6 +24,38 @@ test "every diner has a different taste" (seed: Int) {
   game = seeded(seed)
   tastes = Diner.all.map(who => game.taste_of(who))
   expect tastes.all(taste => tastes.count(other => other == taste) == 1)
+}
+
+test "the margins are 5, 15 and 25%, and any rival may be dealt any margin and any taste" {
+  games = List.filled_by(60, seed => seeded(seed))
+  expect games.all(game => game.rivals.map(rival => Int(rival.hunger)).sorted() == [105, 115, 125])
+  expect Set.of(games.map(game => game.your_taste)).size == 6
+  for seat in 0..3 {
+    expect Set.of(games.map(game => game.rivals[seat].hunger)).size == 3
+    expect Set.of(games.map(game => game.rivals[seat].taste)).size == 6
+  }
+}
+
+test "a whole game agrees with the plain model on every tick" (seed: Int, plans: [Plan; 8]) {
+  var game = seeded(seed), plain = Model.new(game)
+  for number, plan in plans {
+    if number > 0 {
+      game.serve_next()
+      plain.serve_next()
+    }
+
+    while not plain.waiting().is_empty() {
+      is_calling = plain.is_time_to_call(plan)
+      game.tick(is_calling)
+      plain.tick(is_calling)
+      now = game.serving().round
+      expect now.blade == plain.blade and now.pieces == plain.pieces()
+      expect now.waiting == plain.waiting()
+    }
+
+    expect Diner.all.all(who => game.score(who) == plain.score(who))
+    expect game.is_over() == (number == 7)
+  }
 }
 
 test "the pieces add up to 100 for everyone, and each diner scores their own" {

@@ -1,0 +1,128 @@
+// A slow, plain version of the game for tests to compare with, written from NOTES.md. It takes the
+// deal from a real game. Don't have it call any of the game's rules, or one slip would change both.
+import ./diner { Diner }
+import ./game { Game }
+import ./pancake { Cell, Pancake }
+import ./round { Piece }
+import ./taste { Taste }
+
+pub data Model {
+  // These two go by seat. The player's margin isn't used.
+  tastes: List<Taste>,
+  margins: List<Int>,
+  cakes: List<Pancake>,
+  // The pieces of each pancake that has been served.
+  shared: List<List<Piece>> = [[]],
+  blade: Int = 0,
+}
+
+pub fn Model.new(dealt: Game) -> Model {
+  Model {
+    tastes: [dealt.your_taste] + dealt.rivals.map(rival => rival.taste),
+    margins: [0] + dealt.rivals.map(rival => rival.hunger - 100),
+    cakes: dealt.servings.map(serving => serving.cake),
+  }
+}
+
+pub fn Model.number(self) -> Int { @shared.size - 1 }
+
+pub fn Model.pieces(self) -> List<Piece> { @shared[@number()] }
+
+pub fn Model.last_cut(self) -> Int { @pieces().sum(piece => piece.to - piece.from) }
+
+pub fn Model.waiting(self) -> List<Diner> {
+  var order: List<Diner> = [:you, :mabel, :otto, :pip]
+  for _ in 0..@number() { order = order[1..] + order[..1] }
+  order.filter(who => not @pieces().any(piece => piece.owner == who))
+}
+
+// The toppings that this diner loves, likes and loathes, in that order.
+pub fn Model.ranking(self, who: Diner) -> List<Cell> {
+  taste = @tastes[Int(who)]
+  best: List<Cell> = [taste.loves, taste.likes]
+  best + [Cell.berry, :butter, :burnt].filter(topping => not best.has(topping))
+}
+
+pub fn Model.count(self, number: Int, from: Int, to: Int, kind: Cell) -> Int {
+  var found = 0
+  for x in from..to {
+    for cell in @cakes[number].columns[x] {
+      if cell == kind { found += 1 }
+    }
+  }
+
+  found
+}
+
+fn Model.worth(self, who: Diner, number: Int, from: Int, to: Int) -> Int {
+  ranking = @ranking(who)
+  8 * @count(number, from, to, ranking[0])
+    + 3 * @count(number, from, to, ranking[1])
+    + @count(number, from, to, :plain)
+}
+
+pub fn Model.points(self, who: Diner, number: Int, from: Int, to: Int) -> Int {
+  whole = @worth(who, number, 0, 60)
+  100 * @worth(who, number, 0, to) / whole - 100 * @worth(who, number, 0, from) / whole
+}
+
+pub fn Model.earned(self, who: Diner, number: Int) -> Int {
+  if @shared[number].size < 4 { return 0 }
+  @shared[number]
+    .filter(piece => piece.owner == who)
+    .sum(piece => @points(who, number, piece.from, piece.to))
+}
+
+pub fn Model.score(self, who: Diner) -> Int {
+  var total = 0
+  for number in 0..@shared.size { total += @earned(who, number) }
+  total
+}
+
+// Whether this rival calls on the next tick.
+pub fn Model.is_ready(self, who: Diner) -> Bool {
+  if who == :you or not @waiting().has(who) { return false }
+  offered = @worth(who, @number(), @last_cut(), @blade)
+  remaining = @worth(who, @number(), @last_cut(), 60)
+  100 * offered * @waiting().size >= (100 + @margins[Int(who)]) * remaining
+}
+
+pub fn Model.tick(edit self, are_you_calling: Bool) {
+  from = @last_cut()
+  callers = @waiting().filter(who => {
+    @blade == 60 or (from < @blade and (@is_ready(who) or (who == :you and are_you_calling)))
+  })
+
+  if callers.is_empty() {
+    @blade += 1
+    return
+  }
+
+  number = @number()
+  @shared[number].push(Piece { owner: callers[0], from, to: @blade, callers })
+  if @waiting() is [last] {
+    @shared[number].push(Piece { owner: last, from: @blade, to: 60, callers: [] })
+    @blade = 60
+  }
+}
+
+pub fn Model.serve_next(edit self) {
+  @shared.push([])
+  @blade = 0
+}
+
+// How the player goes about one pancake.
+pub type Plan =
+  | wait_for(Columns)  // Call once the piece is this wide.
+  | tie                // Call whenever a rival is about to.
+  | keep_quiet
+
+pub type Columns = Int where 0 <= it <= 24
+
+pub fn Model.is_time_to_call(self, plan: Plan) -> Bool {
+  match plan {
+    :wait_for(columns) => @blade - @last_cut() >= columns
+    :tie => Diner.all.any(who => @is_ready(who))
+    :keep_quiet => false
+  }
+}
