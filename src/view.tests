@@ -1,62 +1,8 @@
-// These tests play through a Session, which runs the view with no terminal.
+// These tests are about the keys and the timers. Each screen has tests of its own as well.
 import ./diner { Diner }
 import ./pancake
-import ./round { Round }
-
-const left_key = "\x1b[D"
-const right_key = "\x1b[C"
-
-type Player { state: App, session: ui.Session, screen: Text = "" }
-
-// A player who has read the help, and is looking at the first pancake.
-fn Player.new(seed: Int) -> Player {
-  var player = Player { state: App.new(seed), session: ui.Session.new((80, 24)) }
-  player.press("\r")
-  player
-}
-
-fn Player.look(edit self) {
-  edit state = @state
-  @screen =
-    @session.render((edit provider) => with ui.View = edit provider { show(edit state) }).text()
-}
-
-fn Player.press(edit self, keys: Str) {
-  @session.send_keys(keys)
-  @look()
-}
-
-fn Player.wait(edit self, time: Duration) {
-  @session.advance(time)
-  @look()
-}
-
-fn Player.wait_ticks(edit self, ticks: Int) {
-  for _ in 0..ticks { @wait(tick_time) }
-}
-
-fn Player.wait_for_cut(edit self) {
-  while @state.phase == :gliding { @wait(tick_time) }
-}
-
-fn Player.wait_for_end(edit self) {
-  while @state.phase is :gliding | :resting { @wait(rest_time) }
-}
-
-fn Player.round(self) -> Round { @state.game.serving().round }
-
-fn Player.first_cut_if_quiet(self) -> round.Piece {
-  var rehearsal = copy @state
-  while rehearsal.phase == :gliding { rehearsal.tick() }
-  rehearsal.game.serving().round.pieces[0]
-}
-
-// A player who has just started the knife on the first pancake.
-fn started(seed: Int) -> Player {
-  var player = Player.new(seed)
-  player.press("\r")
-  player
-}
+import ./player { Player, left_key, rest, right_key, started, tick }
+import ./round
 
 test "the knife waits for Enter, and then keeps its pace whatever keys are pressed" {
   var player = Player.new(1)
@@ -64,11 +10,55 @@ test "the knife waits for Enter, and then keeps its pace whatever keys are press
   expect player.round().blade == 0
   player.press("\r")
   for column in 1..=5 {
-    player.wait(tick_time / 2)
+    player.wait(tick / 2)
     player.press("x\r")
-    player.wait(tick_time / 2)
+    player.wait(tick / 2)
     expect player.round().blade == column
   }
+}
+
+test "the knife takes 280 ms for a column, and rests for 1.5 s after a cut" {
+  var player = started(1)
+  player.wait(tick - 1ms)
+  expect player.round().blade == 0
+  player.wait(1ms)
+  expect player.round().blade == 1
+
+  player.wait_for_cut()
+  cut = player.round().blade
+  player.wait(rest - 1ms)
+  expect player.state.phase == :resting
+  player.wait(1ms)
+  player.wait(tick - 1ms)
+  expect player.round().blade == cut
+  player.wait(1ms)
+  expect player.round().blade == cut + 1
+}
+
+test "after a stall, the knife doesn't jump ahead of what you've seen" {
+  var player = started(1)
+  player.wait(1m)
+  player.look()
+  expect player.round().blade == 1
+}
+
+test "no key but Space calls" {
+  var player = started(1)
+  player.wait_ticks(3)
+  player.press(each("\r", "n", "x", "pp", "??", "?\r", left_key, right_key))
+  player.wait_ticks(1)
+  expect player.round().blade == 4 and player.round().pieces.is_empty()
+}
+
+test "a call that's made before a pause or the help is for the same piece afterward" {
+  key = each("p", "?")
+  var player = started(1)
+  player.wait_ticks(3)
+  player.press(" {key}")
+  player.wait_ticks(5)
+  player.press(key)
+  player.wait_ticks(1)
+  expect player.round().pieces == [round.Piece { owner: :you, from: 0, to: 3, callers: [:you] }]
 }
 
 test "Space takes the piece that's on the screen, for the points that are on the screen" {
@@ -88,7 +78,7 @@ test "a call that comes just after a rival's doesn't buy a sliver" {
   var player = started(1)
   player.wait_for_cut()
   player.press(" ")
-  player.wait(rest_time)
+  player.wait(rest)
   player.press(" ")
   player.wait_ticks(3)
   expect player.state.are_you_in() and player.round().blade == player.round().last_cut + 3
@@ -125,7 +115,7 @@ test "if you lose a tie, you stay in and have to call again" {
   player.wait_ticks(1)
   expect player.screen.contains(", You called at once.") and player.state.are_you_in()
 
-  player.wait(rest_time)
+  player.wait(rest)
   player.wait_ticks(3)
   expect player.state.are_you_in() and not player.screen.contains("WHEN!")
   player.press(" ")
@@ -140,7 +130,7 @@ test "the knife and the cuts never hide a cell" {
   while not player.round().is_over() {
     picture = player.screen.lines()[2..13].join("")
     expect ["·", "●", "■", "▒"].sum(mark => picture.count(mark)) == cells
-    player.wait(rest_time)
+    player.wait(rest)
   }
 }
 
@@ -205,7 +195,7 @@ test "rivals fidget more and more until one of them calls" {
 
   expect ["leaning in", "drumming", "on edge!"].all(caption => seen.contains(caption))
   expect not seen.contains("WHEN!") and player.screen.contains("WHEN!")
-  player.wait(rest_time)
+  player.wait(rest)
   player.wait_ticks(1)
   expect player.screen.count("eating") == 1
 }
@@ -295,7 +285,7 @@ test "no mix of keys, waits and resizes breaks the game" (seed: Int, steps: List
       12 | 13 => player.wait_ticks(step / 32)
       14 => {
         // A key and a timer arrive together.
-        player.session.advance(rest_time)
+        player.session.advance(rest)
         player.press(keys[step / 16 % keys.size])
       }
       15 => player.session.resize(
