@@ -16,6 +16,17 @@ pub data Model {
   blade: Int = 0,
 }
 
+pub table mark(cell: Cell) -> Str {
+  :plain  => "·"
+  :berry  => "●"
+  :butter => "■"
+  :burnt  => "▒"
+}
+
+pub fn legend(cell: Cell) -> Text {
+  "{mark(cell)} {if cell == :berry { "berries" } else { cell.name }}"
+}
+
 pub fn Model.new(dealt: Game) -> Model {
   Model {
     tastes: [dealt.your_taste] + dealt.rivals.map(rival => rival.taste),
@@ -52,6 +63,13 @@ pub fn Model.count(self, number: Int, from: Int, to: Int, kind: Cell) -> Int {
   }
 
   found
+}
+
+// How much of each topping a piece has, as the screens write it.
+pub fn Model.toppings(self, number: Int, piece: Piece) -> Text {
+  [Cell.berry, :butter, :burnt]
+    .map(kind => "{mark(kind)}{@count(number, piece.from, piece.to, kind)}")
+    .join(" ")
 }
 
 fn Model.worth(self, who: Diner, number: Int, from: Int, to: Int) -> Int {

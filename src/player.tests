@@ -1,6 +1,7 @@
 // A player for tests, who plays through a Session, which runs the view with no terminal.
 import extra/term_ui as ui
 import ./app { App }
+import ./model { Model, Plan }
 import ./round { Piece, Round }
 import ./view
 
@@ -62,4 +63,61 @@ pub fn started(seed: Int) -> Player {
   var player = Player.new(seed)
   player.press("\r")
   player
+}
+
+// What's in these columns of a row of the screen, with one space between its words.
+pub fn Player.text(self, row: Int, from: Int = 0, to: Int = 80) -> Text {
+  chars = @screen.lines()[row].pad_end(80).char_list()
+  chars[from..to].map(char => "{char}").join("").words().list().join(" ")
+}
+
+// What should be on the screen.
+pub type Scene = ready | gliding | called | cut | table(Int) | final
+
+// There's an odd number of these, so that each meets every place in the order of priority.
+const plans: [Plan; 5] = [:wait_for(1), :tie, :wait_for(9), :keep_quiet, :wait_for(14)]
+
+// Plays a whole game by the keys, beside the plain model, and passes every screen to `check`. After
+// the final scores it looks back through the tables.
+pub fn play_along(seed: Size, check: fn(Scene, Player, Model)) {
+  var player = Player.new(seed), plain = Model.new(player.state.game)
+  for number in 0..8 {
+    if number > 0 { plain.serve_next() }
+    check(:ready, player, plain)
+    player.press("\r")
+    share_pancake(edit player, edit plain, plans[(seed + number) % plans.size], check)
+    check(:table(number), player, plain)
+    player.press("\r")
+  }
+
+  check(:final, player, plain)
+  for number in reverse 0..8 {
+    player.press(left_key)
+    check(:table(number), player, plain)
+  }
+}
+
+fn share_pancake(
+  edit player: Player,
+  edit plain: Model,
+  plan: Plan,
+  check: fn(Scene, Player, Model),
+) {
+  while not plain.waiting().is_empty() {
+    check(:gliding, player, plain)
+    is_calling = plain.is_time_to_call(plan)
+    if is_calling {
+      player.press(" ")
+      is_heard = plain.waiting().has(:you) and plain.last_cut() < plain.blade
+      check(if is_heard { :called } else { :gliding }, player, plain)
+    }
+
+    pieces_before = plain.pieces().size
+    plain.tick(is_calling)
+    player.wait(tick)
+    if plain.pieces().size > pieces_before {
+      check(:cut, player, plain)
+      player.wait(rest)
+    }
+  }
 }

@@ -1,0 +1,99 @@
+// These tests read every screen of whole games, and compare it with the plain model.
+import ./model { Model, legend }
+import ./player { Player, play_along }
+
+// The first column of each diner's card, and then the edge of the screen.
+const edges = [0, 17, 38, 59, 80]
+
+fn Player.card_line(self, who: Diner, line: Int) -> Text {
+  @text(16 + line, edges[Int(who)], edges[Int(who) + 1])
+}
+
+fn for_each_play_screen(seed: Size, check: fn(Player, Model)) {
+  play_along(seed, (scene, player, plain) => {
+    if scene is not :table(_) | :final { check(player, plain) }
+  })
+}
+
+test "each card shows that diner's own score" {
+  for_each_play_screen(each(0..3), (player, plain) => {
+    for who in Diner.all {
+      expect player.card_line(who, 0).replace("─", "") == "{who.title} {plain.score(who)}"
+    }
+  })
+}
+
+test "your card shows your own tastes" {
+  for_each_play_screen(each(0..3), (player, plain) => {
+    ranking = plain.ranking(:you)
+    expect [1, 2, 3, 4, 5].map(line => player.card_line(:you, line)) == [
+      "Your tastes",
+      "{legend(ranking[0])} 8",
+      "{legend(ranking[1])} 3",
+      "· plain 1",
+      "{legend(ranking[2])} 0",
+    ]
+  })
+}
+
+// All of this diner's pieces, newest first.
+fn expected_choices(plain: Model, who: Diner) -> List<Text> {
+  var lines = List<Text>()
+  for number, pieces in plain.shared {
+    for place, piece in pieces {
+      size = if place == 3 { "rest" } else { "↔{piece.to - piece.from}" }
+      if piece.owner == who {
+        lines.push("#{number + 1} {plain.toppings(number, piece)} {size}")
+      }
+    }
+  }
+
+  lines.reversed()
+}
+
+test "a rival's card lists their own last three pieces, with their toppings and widths" {
+  for_each_play_screen(each(0..3), (player, plain) => {
+    for who in Diner.all[1..] {
+      expected = expected_choices(plain, who)
+      for at in 0..3 {
+        expect player.card_line(who, 4 + at) == (expected.get(at) else "")
+      }
+    }
+  })
+}
+
+// The moods and reactions come from the real code, which tells.tests checks.
+fn expected_caption(seated: Rival, serving: Serving, plain: Model) -> Str {
+  is_fresh_cut = plain.blade > 0 and plain.blade == plain.last_cut()
+  if is_fresh_cut and plain.pieces()[min(plain.pieces().size, 3) - 1].callers.has(seated.who) {
+    return "WHEN!"
+  }
+
+  if not plain.waiting().has(seated.who) { return "eating" }
+  match tells.mood(seated, serving.cake, serving.round) {
+    :relaxed => "relaxed"
+    :watchful => "leaning in"
+    :restless => "drumming"
+    :on_edge => "on edge!"
+  }
+}
+
+fn expected_remark(seated: Rival, serving: Serving, plain: Model) -> Str {
+  if not plain.waiting().has(seated.who) { return "" }
+  reaction = tells.reaction(seated, serving.cake, serving.round) else return ""
+  match reaction {
+    :delight => `"Mmm!"`
+    :disgust => `"Ugh."`
+  }
+}
+
+test "a rival's card shows their own fidgeting" {
+  for_each_play_screen(each(0..3), (player, plain) => {
+    serving = player.state.game.serving()
+    for seated in player.state.game.rivals {
+      left = edges[Int(seated.who)] + 8
+      expect player.text(17, left, left + 11) == expected_remark(seated, serving, plain)
+      expect player.text(18, left, left + 11) == expected_caption(seated, serving, plain)
+    }
+  })
+}
