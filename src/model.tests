@@ -129,6 +129,20 @@ pub fn Model.serve_next(edit self) {
   @blade = 0
 }
 
+// Every piece of this pancake that you could have had. The last is for keeping quiet throughout.
+pub fn Model.possible_pieces(self, number: Int) -> List<Piece> {
+  var quiet = Model { ..self, shared: @shared[..number] }, pieces = List<Piece>()
+  quiet.serve_next()
+  while quiet.waiting().has(:you) {
+    var bold = copy quiet
+    bold.tick(true)
+    pieces += bold.pieces().filter(piece => piece.owner == :you)
+    quiet.tick(false)
+  }
+
+  pieces + quiet.pieces().filter(piece => piece.owner == :you)
+}
+
 // How the player goes about one pancake.
 pub type Plan =
   | wait_for(Columns)  // Call once the piece is this wide.

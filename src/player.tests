@@ -2,6 +2,7 @@
 import extra/term_ui as ui
 import ./app { App }
 import ./model { Model, Plan }
+import ./pancake { Cell }
 import ./round { Piece, Round }
 import ./view
 
@@ -69,6 +70,16 @@ pub fn started(seed: Int) -> Player {
 pub fn Player.text(self, row: Int, from: Int = 0, to: Int = 80) -> Text {
   chars = @screen.lines()[row].pad_end(80).char_list()
   chars[from..to].map(char => "{char}").join("").words().list().join(" ")
+}
+
+// Where each of the pancake's columns is on the screen. They all have a cell in the middle row.
+pub fn Player.places(self) -> List<Int> {
+  var places = List<Int>()
+  for at, char in @screen.lines()[7].char_list() {
+    if Cell.all.any(cell => model.mark(cell) == "{char}") { places.push(at) }
+  }
+
+  places
 }
 
 // What should be on the screen.

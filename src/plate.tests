@@ -1,0 +1,62 @@
+// These tests read every screen of whole games, and compare it with the plain model.
+import ./model { Model }
+import ./player { Player, play_along }
+
+// `check` is also given the number of the pancake that should be drawn.
+fn for_each_picture(seed: Size, check: fn(Player, Model, Int)) {
+  play_along(seed, (scene, player, plain) => {
+    match scene {
+      :final => {}
+      :table(number) => check(player, plain, number)
+      else => check(player, plain, plain.number())
+    }
+  })
+}
+
+test "every cell is drawn in its place, with its own topping" {
+  for_each_picture(each(0..2), (player, plain, number) => {
+    places = player.places()
+    expect places.size == 60
+    rows = player.screen.lines()[2..13].map(line => line.pad_end(80).char_list())
+    for x, column in plain.cakes[number].columns {
+      blank = " ".repeat((11 - column.size) / 2)
+      expected = blank + column.map(cell => model.mark(cell)).join("") + blank
+      expect rows.map(row => "{row[places[x]]}").join("") == expected
+    }
+  })
+}
+
+test "the knife is drawn where it would cut, and there's a gap just where it has" {
+  for_each_picture(each(0..3), (player, plain, number) => {
+    pieces = plain.shared[number]
+    places = player.places()
+    chars = player.screen.lines()[7].char_list()
+    columns_behind = chars.find('┃').map(knife => places.count(place => place < knife))
+    expect columns_behind == if pieces.size < 4 { plain.blade } else { none }
+    for x in 1..60 {
+      expect chars[places[x - 1]..places[x]].has(' ') == pieces.any(piece => piece.to == x)
+    }
+  })
+}
+
+// What's written under these columns, without its bracket.
+fn Player.label(self, from: Int, to: Int) -> Text {
+  places = @places()
+  text = @text(13, places[from], places[to - 1] + 2)
+  Text(text.replace("└", "").replace("─", "").replace("┘", "").trim())
+}
+
+test "each piece is labeled with its owner, and the one on offer with your points" {
+  for_each_picture(each(0..3), (player, plain, number) => {
+    for piece in plain.shared[number].filter(taken => taken.from < taken.to) {
+      room = piece.to - piece.from + 1
+      expect player.label(piece.from, piece.to) == piece.owner.title.first_bytes(room)
+    }
+
+    from = plain.last_cut()
+    if from < plain.blade {
+      points = "{plain.points(:you, number, from, plain.blade)}"
+      expect player.label(from, plain.blade) == if plain.waiting().has(:you) { points } else { "" }
+    }
+  })
+}
