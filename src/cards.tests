@@ -92,7 +92,10 @@ test "a rival's card shows their own fidgeting" {
     serving = player.state.game.serving()
     for seated in player.state.game.rivals {
       left = edges[Int(seated.who)] + 8
-      expect player.text(17, left, left + 11) == expected_remark(seated, serving, plain)
+      remark = expected_remark(seated, serving, plain)
+      expect player.text(17, left, left + 11) == remark
+      eyes = player.text(18, left - 8, left)
+      expect eyes.has('*') == (remark == `"Mmm!"`) and eyes.has('x') == (remark == `"Ugh."`)
       expect player.text(18, left, left + 11) == expected_caption(seated, serving, plain)
     }
   })
