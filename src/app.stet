@@ -88,6 +88,7 @@ pub fn App.tick(edit self) {
 pub fn App.end_rest(edit self) {
   require @phase == :resting
   claim @game == old @game
+  claim @phase == :gliding or @phase == :table(@game.number)
 
   @phase = if @game.serving().round.is_over() { :table(@game.number) } else { :gliding }
 }
@@ -95,6 +96,7 @@ pub fn App.end_rest(edit self) {
 // Lets the others finish the pancake at once.
 pub fn App.skip_to_table(edit self) {
   require not @are_you_in()
+  claim @phase == :table((old @game).number)
 
   while not @game.serving().round.is_over() { @game.tick(false) }
   @phase = :table(@game.number)

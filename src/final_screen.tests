@@ -19,6 +19,12 @@ test "the final scores give what everyone earned from each pancake, and who won"
   })
 }
 
+test "only your own win is praised" {
+  said = Diner.all.map(who => verdict([who]).map(each => each.text).join(""))
+  expect said
+    == ["You ate best. Well called!", "Mabel ate best.", "Otto ate best.", "Pip ate best."]
+}
+
 test "everyone's tastes and margins are revealed under the right headings" {
   play_along(each(0..5), (scene, player, plain) => {
     if scene != :final { return }

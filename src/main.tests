@@ -37,8 +37,8 @@ test "it says so if there's no terminal" {
 }
 
 // Returns all that the program draws up to the first pancake.
-fn opening(seed: Str) -> List<u8> {
-  Env.arguments = ["--seed", seed]
+fn opening(seed: Str?) -> List<u8> {
+  Env.arguments = if seed is some(number) { ["--seed", number] } else { [] }
   Stdout.out.clear()
   Stdin.after(1s, "\r")
   Stdin.after(2s, "q")
@@ -50,6 +50,12 @@ test "the same seed serves the same pancake" {
   run_as_written()
   first = opening("7")
   expect opening("7") == first and opening("8") != first
+}
+
+test "with no seed, each run serves another pancake" {
+  run_as_written()
+  first = opening(none)
+  expect opening(none) != first
 }
 
 test "a seed has to be a number" {

@@ -1,6 +1,6 @@
 // These tests read every screen of whole games, and compare it with the plain model.
 import ./model { Model }
-import ./player { Player, play_along }
+import ./player { Player, play_along, started }
 
 // `check` is also given the number of the pancake that should be drawn.
 fn for_each_picture(seed: Size, check: fn(Player, Model, Int)) {
@@ -59,4 +59,15 @@ test "each piece is labeled with its owner, and the one on offer with your point
       expect player.label(from, plain.blade) == if plain.waiting().has(:you) { points } else { "" }
     }
   })
+}
+
+test "each topping has colors of its own, on the pancake and in the legend alike" {
+  var frame = Frame.new((80, 23))
+  draw(edit frame, started(1).state.game.serving())
+  drawn = frame.runs().flat_map(row => row)
+  for cell in Cell.all {
+    runs = drawn.filter(run => run.text.contains(model.mark(cell)))
+    expect runs.size > 0 and runs.all(run => run.style == swatch(cell).style)
+    expect Cell.all.count(other => swatch(other).style == swatch(cell).style) == 1
+  }
 }

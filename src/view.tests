@@ -1,7 +1,7 @@
 // These tests are about the keys and the timers. Each screen has tests of its own as well.
 import ./diner { Diner }
 import ./pancake
-import ./player { Player, left_key, rest, right_key, started, tick }
+import ./player { Player, left_key, play_along, rest, right_key, started, tick }
 import ./round
 
 test "the knife waits for Enter, and then keeps its pace whatever keys are pressed" {
@@ -172,6 +172,48 @@ test "skipping to the table doesn't change who gets what" {
   expect hasty.screen == patient.screen
 }
 
+test "you can skip while the knife glides too, and see that pancake's table" {
+  var player = started(1)
+  player.wait_for_end()
+  player.press("\r\r")
+  player.wait_ticks(2)
+  player.press(" ")
+  player.wait_ticks(1)
+  player.wait(rest)
+  player.wait_ticks(2)
+  expect player.state.phase == :gliding
+  player.press("\r")
+  expect player.text(0) == "Pancake 2 of 8 What every piece was worth"
+}
+
+test "the list of keys says what you can do next" {
+  play_along(1, (scene, player, plain) => {
+    expected = match scene {
+      :ready => "enter start the knife"
+      :final => "n new game"
+      :table(_) => if plain.number() == 7 { "enter final scores" } else { "enter next pancake" }
+      else => if plain.waiting().has(:you) { "space say when" } else { "enter skip to the table" }
+    }
+
+    expect player.text(23).starts_with(expected) and player.text(23).ends_with("? help q quit")
+  })
+}
+
+test "each new game is a new deal" {
+  var player = Player.new(1), openers = List<pancake.Pancake>()
+  for _ in 0..2 {
+    openers.push(player.state.game.servings[0].cake)
+    for _ in 0..8 {
+      player.press("\r")
+      player.wait_for_end()
+      player.press("\r")
+    }
+
+    player.press("n")
+    expect not openers.has(player.state.game.servings[0].cake)
+  }
+}
+
 test "the arrows go through the tables so far" {
   var player = started(1)
   player.wait_for_end()
@@ -261,6 +303,20 @@ test "the knife stands still and takes no calls during a pause or the help" {
   player.press(key)
   player.wait_ticks(1)
   expect player.round().blade == 5
+}
+
+test "a pause or the help holds the rest after a cut too" {
+  var player = started(1)
+  player.wait_for_cut()
+  player.press(each("p", "?"))
+  player.wait(1m)
+  expect player.state.phase == :resting
+}
+
+test "the help names each topping beside its mark" {
+  var player = Player.new(1)
+  player.press("?")
+  expect player.text(3) == "● berries ■ butter ▒ burnt"
 }
 
 test "the knife waits while the window is too small to show it" {
