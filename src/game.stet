@@ -218,10 +218,6 @@ pub proof fn table_adds_up(judge: Taste, cake: Pancake, finished: Round) {
       + judge.points(cake, pieces[3].from, pieces[3].to)
     == taste.whole_points
 
-  prove pieces[0].from == 0 and pieces[3].to == pancake.width
-  prove pieces[1].from == pieces[0].to
-  prove pieces[2].from == pieces[1].to
-  prove pieces[3].from == pieces[2].to
   taste.pieces_add_up(judge, cake, pieces[0].to, pieces[1].to, pieces[2].to)
 }
 
