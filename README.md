@@ -23,23 +23,38 @@ It needs a UTF-8 terminal of at least 80 by 24, and can be played without color 
 | q | Quit |
 
 ## What's proved
+The proofs are about the game's state. They stop short of the keys and the screen.
 - When a pancake is finished, every cell has gone to exactly one diner, and every diner has exactly
   one piece.
 - On a tick with something behind the blade, the caller who is first in priority takes just that,
   and leaves. If nobody calls, the knife moves one column, up to the far rim. Every tick brings the
   end of the pancake nearer.
 - No piece is forced on you while there's pancake ahead and two rivals are still in.
+- A call of yours counts for the next tick and no other, so if you lose a tie you have to call
+  again. None is taken while the knife rests, or while nothing is behind the blade.
+- The pancakes are served in turn, and the game doesn't go on to a table or the final scores early.
 - Priority moves on a seat with each pancake, so everyone has every place in it equally often.
 - A tick ends the same way whatever your tastes are, and nobody's tastes change during a game.
-- A rival never calls for less than an even share of what remains, by their own tastes, and always
-  calls by the time it's twice that.
-- A piece's points are less than one from its exact share of the pancake's worth. Wherever the three
-  cuts fall, the four pieces add up to 100.
+- Short of the far rim, a rival calls just when there's a piece that has reached an even share of
+  what remains, plus their margin, by their own tastes. So they never call for less than an even
+  share, and always call by the time it's twice that. Your calling on that tick doesn't sway them.
+- A piece's points are less than one from its exact share of the pancake's worth. The four pieces of
+  a finished pancake add up to 100 for every diner.
+- A diner's score is the points for their own pieces of the finished pancakes, by their own tastes,
+  and the winners are just those with the highest score.
+- Every column of a baked pancake starts with a plain cell.
+
+These take a piece's worth as the code adds it up. That it's 8, 3, 1 or 0 a cell is only tested.
 
 ## What's only tested
-Everything on the screen, including the table and the order for ties. Also the keys and the knife's
-pace, baking, dealing the tastes, what each topping is worth, adding up the scores, the fidgeting,
-the best call that's shown under the table, and that it takes judgment to win.
+- Everything on the screen. Tests play whole games by the keys beside a plain model of the rules,
+  src/model.tests. On every tick they compare the picture, the order for ties, the points on offer,
+  your tastes, the scores and the rivals' past pieces with it, and then each table and the final
+  screen. Of the colors, they check only that each topping has its own.
+- What each key does, including that only Space calls, and that skipping to the table doesn't change
+  who gets what. Also the knife's pace, and that it waits in a pause, the help or a small window.
+- Scattering the toppings, and dealing the tastes and the margins.
+- The fidgeting, the best call that's shown under the table, and that it takes judgment to win.
 
-It's checked at run time that a pancake is worth something to each diner, and that the knife doesn't
-move on a finished one.
+It's checked at run time that a pancake is worth something to each diner, that the knife doesn't
+move on a finished one, and that each step, such as a tick or leaving a table, comes in its turn.
