@@ -39,6 +39,12 @@ pub fn Player.wait(edit self, time: Duration) {
   @look()
 }
 
+// The program is held up for this long, and finds these keys waiting when it runs again.
+pub fn Player.press_during_stall(edit self, keys: Str, time: Duration) {
+  @session.send_keys(keys)
+  @wait(time)
+}
+
 pub fn Player.wait_ticks(edit self, ticks: Int) {
   for _ in 0..ticks { @wait(tick) }
 }

@@ -42,6 +42,26 @@ test "after a stall, the knife doesn't jump ahead of what you've seen" {
   expect player.round().blade == 1
 }
 
+test "after a stall, the knife doesn't make up for lost time" {
+  var player = started(1)
+  player.wait(tick * 2 - 1ms)
+  seen = player.round().blade
+  player.wait(1ms)
+  expect player.round().blade == seen
+}
+
+test "a call that's made during a stall is for the piece that was on the screen" {
+  var player = started(1)
+
+  // At the second of these a rival calls too, and you have priority.
+  columns = each(3, player.first_cut_if_quiet().to)
+  player.wait_ticks(columns)
+  player.press_during_stall(" ", 500ms)
+  player.wait_for_cut()
+  piece = player.round().pieces[0]
+  expect piece.owner == :you and piece.to == columns
+}
+
 test "no key but Space calls" {
   var player = started(1)
   player.wait_ticks(3)
