@@ -9,6 +9,7 @@ import ./view
 // These come from NOTES.md and not from the view, so that a change of pace is noticed.
 pub const tick = 280ms
 pub const rest = 1500ms
+pub const shortest_stall = 50ms
 
 pub const left_key = "\x1b[D"
 pub const right_key = "\x1b[C"

@@ -1,7 +1,7 @@
 // These tests are about the keys and the timers. Each screen has tests of its own as well.
 import ./diner { Diner }
 import ./pancake
-import ./player { Player, left_key, play_along, rest, right_key, started, tick }
+import ./player { Player, left_key, play_along, rest, right_key, shortest_stall, started, tick }
 import ./round
 
 test "the knife waits for Enter, and then keeps its pace whatever keys are pressed" {
@@ -60,6 +60,46 @@ test "a call that's made during a stall is for the piece that was on the screen"
   player.wait_for_cut()
   piece = player.round().pieces[0]
   expect piece.owner == :you and piece.to == columns
+}
+
+type Millis = Int where 0 <= it <= 700
+
+test "however unevenly the program gets to run, every column is on the screen for a whole tick" (
+  gaps: [Millis; 24],
+) {
+  var player = started(1), shown_for = 0ms
+  for gap in gaps {
+    seen = player.round()
+    player.wait(Duration.from_ms(gap))
+    shown_for += Duration.from_ms(gap)
+    if player.round() != seen {
+      expect shown_for >= tick
+      shown_for = 0ms
+    }
+  }
+
+  // Once things are back to normal, the knife moves on.
+  stalled = player.round()
+  player.wait_ticks(8)
+  expect player.round() != stalled
+}
+
+type Turns = Int where 0 <= it <= 64
+
+test "a key that's pressed during a stall acts on the screen that you were looking at" (
+  seed: Int,
+  turns: Turns,
+  longer_by: Millis,
+) {
+  var player = started(seed)
+  for _ in 0..turns { player.wait(player.session.next_timeout() else 0ms) }
+  stall = (player.session.next_timeout() else 0ms) + shortest_stall + Duration.from_ms(longer_by)
+  for key in [" ", "\r", "p", "?"] {
+    var prompt = copy player, stalled = copy player
+    prompt.press(key)
+    stalled.press_during_stall(key, stall)
+    expect stalled.state.game == prompt.state.game and stalled.screen == prompt.screen
+  }
 }
 
 test "no key but Space calls" {
