@@ -26,8 +26,10 @@
 - Fidgeting is never a bluff, but it shows early on Pip and late on Otto.
 - A rival says "Mmm!" or "Ugh." if the last two columns behind the blade have three or more cells
   that they love or loathe, going by whichever there are more of.
-- The knife moves a column every 280 ms, and doesn't catch up after a stall. A call counts on the
-  next tick, for the piece on the screen, even if there's a pause in between.
+- The knife moves a column every 280 ms. A call counts on the next tick, for the piece on the
+  screen, even if there's a pause or a stall in between.
+- If the program is held up for 50 ms or more past a tick or the end of a rest, as by Ctrl-Z or a
+  busy machine, that wait starts again. The knife never makes up for lost time.
 - After a cut, the knife rests for 1.5 s. Space does nothing then, or while nothing is behind the
   blade, so a late call doesn't buy a sliver.
 - A diner who loses a tie stays in, and has to call again.

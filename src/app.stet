@@ -16,6 +16,8 @@ pub type App {
   pub readonly is_calling: Bool = false,
   pub is_paused: Bool = false,
   pub is_help_open: Bool = true,
+  // The view names its timers by this, and changes it to start them again.
+  pub timer_number: Int = 0,
   rng: Rng,
 }
   // Only saying when makes a call, and it doesn't outlast the tick that it was made for. So if you

@@ -50,12 +50,17 @@ pub fn Player.wait_ticks(edit self, ticks: Int) {
   for _ in 0..ticks { @wait(tick) }
 }
 
+// Waits for the next tick, or for the end of the rest.
+pub fn Player.wait_for_next(edit self) {
+  @wait(if @state.phase == :resting { rest } else { tick })
+}
+
 pub fn Player.wait_for_cut(edit self) {
   while @state.phase == :gliding { @wait(tick) }
 }
 
 pub fn Player.wait_for_end(edit self) {
-  while @state.phase is :gliding | :resting { @wait(rest) }
+  while @state.phase is :gliding | :resting { @wait_for_next() }
 }
 
 pub fn Player.round(self) -> Round { @state.game.serving().round }

@@ -12,6 +12,9 @@ import ./table_screen
 const tick_time = 280ms
 const rest_time = 1500ms
 
+// A timer that's this late means that the program was held up.
+const stall_time = 50ms
+
 // This runs again after every key or timer, so the state may change only inside a handler.
 pub fn show(edit state: App) {
   ui.with_size((columns, rows) => {
@@ -76,11 +79,11 @@ fn phase_events(edit state: App) {
     :ready => if ui.is_pressed(:enter, help: "start the knife") { state.start_knife() }
     :gliding => {
       knife_keys(edit state)
-      if ui.every("knife", tick_time) { state.tick() }
+      if is_time_up(edit state, tick_time) { state.tick() }
     }
     :resting => {
       knife_keys(edit state)
-      if ui.after("rest", rest_time) { state.end_rest() }
+      if is_time_up(edit state, rest_time) { state.end_rest() }
     }
     :table(number) => table_keys(edit state, number)
     :final => {
@@ -88,6 +91,16 @@ fn phase_events(edit state: App) {
       if ui.is_pressed(:left, help: "tables") { state.show_table(state.game.number) }
     }
   }
+}
+
+// Returns true once the player has had this long with the screen. After a stall the wait starts
+// again, because timers are handled before keys, and any that are waiting were meant for this
+// screen.
+fn is_time_up(edit state: App, time: Duration) -> Bool {
+  is_due = ui.after("due {state.timer_number}", time)
+  has_stalled = ui.after("stall {state.timer_number}", time + stall_time)
+  if is_due { state.timer_number += 1 }
+  is_due and not has_stalled
 }
 
 fn knife_keys(edit state: App) {

@@ -6,7 +6,7 @@ import ./round
 
 test "the knife waits for Enter, and then keeps its pace whatever keys are pressed" {
   var player = Player.new(1)
-  player.wait(1m)
+  player.wait_ticks(50)
   expect player.round().blade == 0
   player.press("\r")
   for column in 1..=5 {
@@ -39,6 +39,8 @@ test "after a stall, the knife doesn't jump ahead of what you've seen" {
   var player = started(1)
   player.wait(1m)
   player.look()
+  expect player.round().blade == 0
+  player.wait(tick)
   expect player.round().blade == 1
 }
 
@@ -80,7 +82,7 @@ test "however unevenly the program gets to run, every column is on the screen fo
 
   // Once things are back to normal, the knife moves on.
   stalled = player.round()
-  player.wait_ticks(8)
+  for _ in 0..3 { player.wait_for_next() }
   expect player.round() != stalled
 }
 
@@ -92,7 +94,7 @@ test "a key that's pressed during a stall acts on the screen that you were looki
   longer_by: Millis,
 ) {
   var player = started(seed)
-  for _ in 0..turns { player.wait(player.session.next_timeout() else 0ms) }
+  for _ in 0..turns { player.wait_for_next() }
   stall = (player.session.next_timeout() else 0ms) + shortest_stall + Duration.from_ms(longer_by)
   for key in [" ", "\r", "p", "?"] {
     var prompt = copy player, stalled = copy player
@@ -190,7 +192,7 @@ test "the knife and the cuts never hide a cell" {
   while not player.round().is_over() {
     picture = player.screen.lines()[2..13].join("")
     expect ["·", "●", "■", "▒"].sum(mark => picture.count(mark)) == cells
-    player.wait(rest)
+    player.wait_for_next()
   }
 }
 
@@ -369,7 +371,7 @@ test "a pause or the help holds the rest after a cut too" {
   var player = started(1)
   player.wait_for_cut()
   player.press(each("p", "?"))
-  player.wait(1m)
+  for _ in 0..10 { player.wait(rest) }
   expect player.state.phase == :resting
 }
 
@@ -392,7 +394,11 @@ test "the knife waits while the window is too small to show it" {
   expect player.screen.contains("Pancake 1 of 8") and player.round().blade == 5
 }
 
-test "no mix of keys, waits and resizes breaks the game" (seed: Int, steps: List<u8>) {
+test "no mix of keys, waits and resizes breaks the game" (
+  seed: Int,
+  steps: List<u8>,
+  has_stalls: Bool,
+) {
   keys = ["\r", "\r", "\r", " ", " ", "pp", "p", "??", "?", "n", left_key, right_key]
   var player = Player.new(seed)
   tastes = Diner.all.map(who => player.state.game.taste_of(who))
@@ -400,8 +406,9 @@ test "no mix of keys, waits and resizes breaks the game" (seed: Int, steps: List
     match step % 16 {
       12 | 13 => player.wait_ticks(step / 32)
       14 => {
-        // A key and a timer arrive together.
-        player.session.advance(rest)
+        // A key and a timer arrive together, on time or after a stall.
+        due = player.session.next_timeout() else 0ms
+        player.session.advance(if has_stalls { due + rest } else { due })
         player.press(keys[step / 16 % keys.size])
       }
       15 => player.session.resize(
@@ -430,7 +437,7 @@ test "the table says what the best call was, and making that call is perfect tim
       patient.press(" ")
     }
 
-    patient.wait_ticks(1)
+    patient.wait_for_next()
   }
 
   patient.wait_for_end()
