@@ -1,4 +1,5 @@
 // These tests read every screen of whole games, and compare it with the plain model.
+import colors { ColorSupport }
 import ./model { Model }
 import ./player { Player, play_along, started }
 
@@ -70,4 +71,16 @@ test "each topping has colors of its own, on the pancake and in the legend alike
     expect runs.size > 0 and runs.all(run => run.style == swatch(cell).style)
     expect Cell.all.count(other => swatch(other).style == swatch(cell).style) == 1
   }
+}
+
+// These runs as a terminal with this palette shows them.
+fn as_shown(runs: [Run], palette: ColorSupport) -> List<Run> {
+  var terminal = tui.Pane.new(80, 1, 0)
+  _ = terminal.push(tui.format_runs(runs, palette))
+  terminal.row(0)
+}
+
+test "butter can be seen on a terminal with 16 colors" {
+  style = as_shown([swatch(:butter)], :ansi16)[0].style
+  expect style.color != style.background
 }
