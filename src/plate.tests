@@ -84,3 +84,31 @@ test "butter can be seen on a terminal with 16 colors" {
   style = as_shown([swatch(:butter)], :ansi16)[0].style
   expect style.color != style.background
 }
+
+test "whatever colors a terminal has, nothing on any screen is drawn in the color behind it" {
+  palette = each(ColorSupport.all)
+  var reader = Player.new(1)
+  reader.press("?")
+  expect hidden_text(reader, palette) == ""
+  play_along(1, (_, player, _) => { expect hidden_text(player, palette) == "" })
+}
+
+// What's on this player's screen, but can't be seen with this palette.
+fn hidden_text(take player: Player, palette: ColorSupport) -> Text {
+  var hidden = ""
+  for row in player.render().runs() {
+    for run in as_shown(row, palette) {
+      if run.style.color != :usual and run.style.color == run.style.background {
+        hidden.add(run.text.trim())
+      }
+    }
+  }
+
+  hidden
+}
+
+test "no two toppings come out in the same colors on a terminal that has any" {
+  palette = each(ColorSupport.ansi16, :ansi256, :true_color)
+  styles = Cell.all.map(cell => as_shown([swatch(cell)], palette)[0].style)
+  expect styles.all(style => styles.count(other => other == style) == 1)
+}

@@ -1,5 +1,6 @@
 // A player for tests, who plays through a Session, which runs the view with no terminal.
 import extra/term_ui as ui
+import extra/tui { Frame }
 import ./app { App }
 import ./model { Model, Plan }
 import ./pancake { Cell }
@@ -23,12 +24,12 @@ pub fn Player.new(seed: Int) -> Player {
   player
 }
 
-pub fn Player.look(edit self) {
+pub fn Player.render(edit self) -> Frame {
   edit state = @state
-  @screen = @session
-    .render((edit provider) => with ui.View = edit provider { view.show(edit state) })
-    .text()
+  @session.render((edit provider) => with ui.View = edit provider { view.show(edit state) })
 }
+
+pub fn Player.look(edit self) { @screen = @render().text() }
 
 pub fn Player.press(edit self, keys: Str) {
   @session.send_keys(keys)
