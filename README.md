@@ -50,9 +50,11 @@ These take a piece's worth as the code adds it up. That it's 8, 3, 1 or 0 a cell
 - Everything on the screen. Tests play whole games by the keys beside a plain model of the rules,
   src/model.tests. On every tick they compare the picture, the order for ties, the points on offer,
   your tastes, the scores and the rivals' past pieces with it, and then each table and the final
-  screen. Of the colors, they check only that each topping has its own.
+  screen. Of the colors, they check only that each topping has its own, and that nothing is drawn in
+  the color behind it, even on a terminal with just 16.
 - What each key does, including that only Space calls, and that skipping to the table doesn't change
-  who gets what. Also the knife's pace, and that it waits in a pause, the help or a small window.
+  who gets what. Also the knife's pace, and that it waits in a pause, the help, a small window or a
+  stall.
 - Scattering the toppings, and dealing the tastes and the margins.
 - The fidgeting, the best call that's shown under the table, and that it takes judgment to win.
 

@@ -32,7 +32,7 @@ pub table cell_name(cell: Cell) -> Str {
 table cell_style(cell: Cell) -> Style {
   :plain  => Style { color: :numbered(173), background: batter }
   :berry  => Style { color: :numbered(54), background: batter }
-  :butter => Style { color: :numbered(230), background: :numbered(227) }
+  :butter => Style { color: :numbered(136), background: :numbered(227) }
   :burnt  => Style { color: :numbered(233), background: :numbered(94) }
 }
 
