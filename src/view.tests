@@ -86,21 +86,21 @@ test "however unevenly the program gets to run, every column is on the screen fo
   expect player.round() != stalled
 }
 
-type Turns = Int where 0 <= it <= 64
-
 test "a key that's pressed during a stall acts on the screen that you were looking at" (
   seed: Int,
-  turns: Turns,
   longer_by: Millis,
 ) {
   var player = started(seed)
-  for _ in 0..turns { player.wait_for_next() }
-  stall = (player.session.next_timeout() else 0ms) + shortest_stall + Duration.from_ms(longer_by)
-  for key in [" ", "\r", "p", "?"] {
-    var prompt = copy player, stalled = copy player
-    prompt.press(key)
-    stalled.press_during_stall(key, stall)
-    expect stalled.state.game == prompt.state.game and stalled.screen == prompt.screen
+  while player.state.phase is :gliding | :resting {
+    due = player.session.next_timeout() else panic("no timer is running")
+    for key in [" ", "\r", "p", "?"] {
+      var prompt = copy player, stalled = copy player
+      prompt.press(key)
+      stalled.press_during_stall(key, due + shortest_stall + Duration.from_ms(longer_by))
+      expect stalled.state.game == prompt.state.game and stalled.screen == prompt.screen
+    }
+
+    player.wait_for_next()
   }
 }
 
