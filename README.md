@@ -33,6 +33,7 @@ The proofs are about the game's state. They stop short of the keys and the scree
 - A call of yours counts for the next tick and no other, so if you lose a tie you have to call
   again. None is taken while the knife rests, or while nothing is behind the blade.
 - The pancakes are served in turn, and the game doesn't go on to a table or the final scores early.
+  Leaving a table serves the next pancake with the knife waiting, or after the last, ends the game.
 - Priority moves on a seat with each pancake, so everyone has every place in it equally often.
 - A tick ends the same way whatever your tastes are, and nobody's tastes change during a game.
 - Short of the far rim, a rival calls just when there's a piece that has reached an even share of

@@ -25,6 +25,10 @@ pub type App {
   claim every method except [say_when] {
     if @is_calling { old @is_calling and @game == old @game }
   }
+  // Only a new game brings new tastes.
+  claim every method except [play_again] {
+    @game.your_taste == (old @game).your_taste and @game.rivals == (old @game).rivals
+  }
   // A call is only ever pending for a piece that you could take.
   claim if @is_calling { can_call(@game, @phase) }
   // What's on the screen suits the state of the game, so no table is shown early.
@@ -114,6 +118,13 @@ pub fn App.show_table(edit self, number: Number) {
 pub fn App.leave_table(edit self) {
   require @phase is :table(_)
   claim @game.servings == (old @game).servings
+
+  // The next pancake waits for you to start the knife, and the final scores follow the last.
+  claim if (old @game).number < game.pancake_count - 1 {
+    @game.number == (old @game).number + 1 and @phase == :ready
+  } else {
+    @phase == :final
+  }
 
   if @game.is_over() {
     @phase = :final
