@@ -6,6 +6,16 @@
   have to share what remains. Is that too much?
 - SPEC.md doesn't say when the priority rotates. Here it moves on one seat with each pancake, and
   not after each tie, so that it can't change while the knife is moving.
+- Should rounding be able to decide a game? Scores add up whole points, which are rounded down at
+  the cuts, so the first piece loses half a point on average and the last gains it. In 36 of 1,000
+  trial games, the diner who ate best by exact shares didn't win. Scoring by exact shares would mend
+  that, but then a score wouldn't be the sum of the numbers in the tables.
+- Should Enter both skip to the table and leave it? If it's pressed just as the last rest ends, the
+  table goes by unseen, and can't be looked at until the next pancake is over. Left could open the
+  tables while the knife is waiting, too.
+- Should the knife wait for a terminal that has stopped drawing, as over a bad connection? It waits
+  only when the program itself is held up, so a frozen screen can cost the player their call.
+  Waiting would take a reply from the terminal for each column.
 
 ## Rules that must always hold
 1. Every cell of a pancake goes to exactly one diner, and every diner gets exactly one piece.
@@ -25,7 +35,7 @@
   at once.
 - Fidgeting is never a bluff, but it shows early on Pip and late on Otto.
 - A rival says "Mmm!" or "Ugh." if the last two columns behind the blade have three or more cells
-  that they love or loathe, going by whichever there are more of.
+  that they love or loathe, going by whichever there are more of. A draw is "Mmm!".
 - The knife moves a column every 280 ms. A call counts on the next tick, for the piece on the
   screen, even if there's a pause or a stall in between.
 - If the program is held up for 50 ms or more past a tick or the end of a rest, as by Ctrl-Z or a
@@ -36,7 +46,8 @@
 - The last diner in gets all that remains, at once.
 - If the knife reaches the far rim, everyone still in counts as calling. The first in priority gets
   what's there, and the others get empty pieces.
-- Points are rounded at the cuts, so that they add up to 100. Two like pieces may differ by a point.
+- Points are rounded at the cuts, so that they add up to 100. Two like pieces may differ by a point,
+  and the slightly better one may get the less.
 - A pancake is scored when it's all shared out. An earlier table shows the scores as they are now.
 - Diners with the same final score share the win.
 - The knife stands still during a pause or the help, and while the window is too small.
