@@ -72,7 +72,8 @@ test "a reaction fades after two columns, or at a cut" {
 }
 
 test "with some of both, a rival reacts to what there's more of" {
-  (berries, burnt, expected) = each((4, 3, Reaction.delight), (3, 4, Reaction.disgust))
+  (berries, burnt, expected) =
+    each((4, 3, Reaction.delight), (3, 4, Reaction.disgust), (3, 3, Reaction.delight))
   var cake = covered_in(:plain)
   cake.columns[0] = List.filled(berries, Cell.berry) + List.filled(burnt, Cell.burnt)
   expect reaction(berry_lover(:otto), cake, knife_at(1)) == expected
