@@ -1,7 +1,7 @@
 // These tests read every screen of whole games, and compare it with the plain model.
 import ./diner { Diner }
 import ./model { Model }
-import ./player { Scene, play_along }
+import ./player { Scene, play_along, started }
 
 fn titles(diners: [Diner], separator: Str) -> Text { diners.map(who => who.title).join(separator) }
 
@@ -48,4 +48,20 @@ test "the order for ties, the points on offer and the news of a cut are always t
       expect player.text(14) == expected
     }
   })
+}
+
+test "three columns that are worth 0.999 points are offered for 1" {
+  var player = started(1)
+  player.wait_ticks(3)
+  expect player.text(14).starts_with("Behind the blade: 1 ")
+}
+
+test "an exact half goes up" {
+  (columns, halves, shown) = each((2, 1, 1), (14, 23, 12))
+  var player = started(23)
+  player.wait_ticks(columns)
+  taste = player.state.game.your_taste
+  cake = player.state.game.serving().cake
+  expect 200 * taste.worth(cake.columns[..columns]) == halves * taste.worth(cake.columns)
+  expect player.text(14).starts_with("Behind the blade: {shown} ")
 }
