@@ -79,9 +79,15 @@ fn Model.worth(self, who: Diner, number: Int, from: Int, to: Int) -> Int {
     + @count(number, from, to, :plain)
 }
 
-pub fn Model.points(self, who: Diner, number: Int, from: Int, to: Int) -> Int {
+// The running total at a cut, to the nearest whole point. An exact half goes up.
+fn Model.total_at(self, who: Diner, number: Int, cut: Int) -> Int {
   whole = @worth(who, number, 0, 60)
-  100 * @worth(who, number, 0, to) / whole - 100 * @worth(who, number, 0, from) / whole
+  scaled = 100 * @worth(who, number, 0, cut)
+  scaled / whole + if 2 * (scaled % whole) >= whole { 1 } else { 0 }
+}
+
+pub fn Model.points(self, who: Diner, number: Int, from: Int, to: Int) -> Int {
+  @total_at(who, number, to) - @total_at(who, number, from)
 }
 
 pub fn Model.earned(self, who: Diner, number: Int) -> Int {

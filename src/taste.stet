@@ -57,6 +57,17 @@ fn Taste.points_before(self, cake: Pancake, cut: Position) -> Int {
   whole_points * @worth(cake.columns[..cut]) / @worth(cake.columns)
 }
 
+// Rounding favors neither side of a cut. All that's before it gets the nearest whole point to its
+// exact share, with a half going up, and a piece gets the difference between its two cuts.
+pub proof fn cuts_are_fair(taste: Taste, cake: Pancake, from: Position, to: Position) {
+  require from <= to and taste.worth(cake.columns) > 0
+
+  spec whole = taste.worth(cake.columns)
+  spec excess = taste.points(cake, 0, to) * whole - whole_points * taste.worth(cake.columns[..to])
+  claim -whole < 2 * excess <= whole
+  claim taste.points(cake, from, to) == taste.points(cake, 0, to) - taste.points(cake, 0, from)
+}
+
 // Wherever the three cuts fall, rounding neither loses a point nor makes one up.
 pub proof fn pieces_add_up(taste: Taste, cake: Pancake, a: Position, b: Position, c: Position) {
   require a <= b <= c and taste.worth(cake.columns) > 0
