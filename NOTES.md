@@ -6,10 +6,6 @@
   have to share what remains. Is that too much?
 - SPEC.md doesn't say when the priority rotates. Here it moves on one seat with each pancake, and
   not after each tie, so that it can't change while the knife is moving.
-- Should rounding be able to decide a game? Scores add up whole points, which are rounded down at
-  the cuts, so the first piece loses half a point on average and the last gains it. In 36 of 1,000
-  trial games, the diner who ate best by exact shares didn't win. Scoring by exact shares would mend
-  that, but then a score wouldn't be the sum of the numbers in the tables.
 - Should Enter both skip to the table and leave it? If it's pressed just as the last rest ends, the
   table goes by unseen, and can't be looked at until the next pancake is over. Left could open the
   tables while the knife is waiting, too.
@@ -23,8 +19,8 @@
    a piece they didn't call for while there's still pancake ahead and someone to share it with.
 3. Calls on the same tick go by the order on the screen, and everyone leads that order equally often.
 4. My rivals never see my tastes, and their own don't change during a game.
-5. The table is honest: the pieces add up to the whole pancake for every diner, and each diner
-   scores what their own piece is worth to them.
+5. The table is honest: for every diner the four pieces add up to 100, and each is less than a point
+   from its exact share. Each diner scores what their own piece is worth to them.
 6. The knife moves one column a tick until someone calls, so every pancake comes to an end.
 
 ## Other rules
@@ -46,8 +42,12 @@
 - The last diner in gets all that remains, at once.
 - If the knife reaches the far rim, everyone still in counts as calling. The first in priority gets
   what's there, and the others get empty pieces.
-- Points are rounded at the cuts, so that they add up to 100. Two like pieces may differ by a point,
-  and the slightly better one may get the less.
+- The running total at each cut is rounded to the nearest whole point, with an exact half going up,
+  and a piece's points are the difference between its two cuts. Two like pieces may differ by a
+  point, and the slightly better one may get the less.
+- Scores add up whole points, so rounding may decide a close game.
+- The even share that's shown is the plate's points divided by the diners, rounded down. Rivals go
+  by exact worths, and not by points.
 - A pancake is scored when it's all shared out. An earlier table shows the scores as they are now.
 - Diners with the same final score share the win.
 - The knife stands still during a pause or the help, and while the window is too small.

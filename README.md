@@ -39,8 +39,9 @@ The proofs are about the game's state. They stop short of the keys and the scree
 - Short of the far rim, a rival calls just when there's a piece that has reached an even share of
   what remains, plus their margin, by their own tastes. So they never call for less than an even
   share, and always call by the time it's twice that. Your calling on that tick doesn't sway them.
-- A piece's points are less than one from its exact share of the pancake's worth. The four pieces of
-  a finished pancake add up to 100 for every diner.
+- The running total at a cut is the nearest whole point to its exact share of the pancake's worth,
+  with a half going up. A piece's points are the difference between its cuts, and are less than one
+  from its exact share. The four pieces of a finished pancake add up to 100 for every diner.
 - A diner's score is the points for their own pieces of the finished pancakes, by their own tastes,
   and the winners are just those with the highest score.
 - Every column of a baked pancake starts with a plain cell.

@@ -53,8 +53,10 @@ pub fn Taste.points(self, cake: Pancake, from: Position, to: Position) -> Int {
   @points_before(cake, to) - @points_before(cake, from)
 }
 
+// To the nearest whole point, with an exact half going up.
 fn Taste.points_before(self, cake: Pancake, cut: Position) -> Int {
-  whole_points * @worth(cake.columns[..cut]) / @worth(cake.columns)
+  whole = @worth(cake.columns)
+  (2 * whole_points * @worth(cake.columns[..cut]) + whole) / (2 * whole)
 }
 
 // Rounding favors neither side of a cut. All that's before it gets the nearest whole point to its
