@@ -248,6 +248,34 @@ test "you can skip while the knife glides too, and see that pancake's table" {
   expect player.text(0) == "Pancake 2 of 8 What every piece was worth"
 }
 
+test "Enter does nothing once you have your piece, and s goes no further than the table" {
+  var player = started(1)
+  player.wait_ticks(3)
+  player.press(" ")
+  player.wait_ticks(1)
+  if each(false, true) { player.wait(rest) }
+  seen = player.screen
+  player.press("\r")
+  expect player.screen == seen
+
+  player.press("sss")
+  expect player.text(15) == "Your piece Mabel's piece Pip's piece Otto's piece"
+  expect [17, 18, 19, 20].map(row => player.text(row)) == [
+    "You [1] 42 12 45 1",
+    "Mabel 1 [39] 34 26 39",
+    "Otto 1 41 12 [46] 46",
+    "Pip 1 37 [33] 29 33",
+  ]
+}
+
+test "a table that Enter has left unseen is one Left away" {
+  var player = started(1)
+  player.wait_for_end()
+  player.press("\r")
+  player.press(left_key)
+  expect player.text(0) == "Pancake 1 of 8 What every piece was worth"
+}
+
 test "the list of keys says what you can do next" {
   play_along(1, (scene, player, plain) => {
     expected = match scene {
