@@ -85,6 +85,12 @@ pub fn Player.text(self, row: Int, from: Int = 0, to: Int = 80) -> Text {
   chars[from..to].map(char => "{char}").join("").words().list().join(" ")
 }
 
+// The number of the pancake whose table is on the screen, counting from 0.
+pub fn Player.table_shown(self) -> Int? {
+  heading = try @text(0).strip_suffix(" of 8 What every piece was worth")
+  (try heading.trim_prefix("Pancake ").to_int()) - 1
+}
+
 // Where each of the pancake's columns is on the screen. They all have a cell in the middle row.
 pub fn Player.places(self) -> List<Int> {
   var places = List<Int>()

@@ -276,6 +276,41 @@ test "a table that Enter has left unseen is one Left away" {
   expect player.text(0) == "Pancake 1 of 8 What every piece was worth"
 }
 
+const all_keys: List<Text> = [" ", "\r", "s", "p", "n", "?", left_key, right_key]
+
+test "no key that acts while the knife runs can take you past the table, however often it comes" {
+  play_along(1, (scene, player, plain) => {
+    if scene is not :gliding | :cut { return }
+    for key in all_keys {
+      var hasty = copy player
+      hasty.press(key.repeat(3))
+      expect hasty.state.game.number == plain.number() and hasty.state.phase != :final
+    }
+  })
+}
+
+test "between pancakes, the arrows reach every finished table and no other, and change nothing" {
+  play_along(each(0..3), (scene, player, plain) => {
+    if scene != :ready { return }
+    finished = plain.number()
+    var reader = copy player
+    for presses in 1..=finished + 1 {
+      reader.press(left_key)
+      expect reader.table_shown() == if finished > 0 { max(finished - presses, 0) } else { none }
+
+      var back = copy reader
+      if finished > 0 { back.press("\r") }
+      expect back.state.game == player.state.game and back.screen == player.screen
+    }
+
+    for presses in 1..=finished + 1 {
+      reader.press(right_key)
+      expect reader.table_shown() == if finished > 0 { min(presses, finished - 1) } else { none }
+      expect reader.state.game == player.state.game
+    }
+  })
+}
+
 test "the list of keys says what you can do next" {
   play_along(1, (scene, player, plain) => {
     expected = match scene {
