@@ -6,9 +6,6 @@
   have to share what remains. Is that too much?
 - SPEC.md doesn't say when the priority rotates. Here it moves on one seat with each pancake, and
   not after each tie, so that it can't change while the knife is moving.
-- Should Enter both skip to the table and leave it? If it's pressed just as the last rest ends, the
-  table goes by unseen, and can't be looked at until the next pancake is over. Left could open the
-  tables while the knife is waiting, too.
 - Should the knife wait for a terminal that has stopped drawing, as over a bad connection? It waits
   only when the program itself is held up, so a frozen screen can cost the player their call.
   Waiting would take a reply from the terminal for each column.
@@ -22,6 +19,7 @@
 5. The table is honest: for every diner the four pieces add up to 100, and each is less than a point
    from its exact share. Each diner scores what their own piece is worth to them.
 6. The knife moves one column a tick until someone calls, so every pancake comes to an end.
+7. Looking at tables changes nothing in the game, and never shows a table for an unfinished pancake.
 
 ## Other rules
 - A cell is worth 8 to a diner who loves its topping, 3 if they like it, 0 if they loathe it, and 1
@@ -49,6 +47,8 @@
 - The even share that's shown is the plate's points divided by the diners, rounded down. Rivals go
   by exact worths, and not by points.
 - A pancake is scored when it's all shared out. An earlier table shows the scores as they are now.
+- The list of keys always says what Enter, s, Left and Right will do. One that isn't listed does
+  nothing, as Enter does while the knife glides or rests.
 - Diners with the same final score share the win.
 - The knife stands still during a pause or the help, and while the window is too small.
 - Nothing is saved, and q quits without asking.

@@ -15,8 +15,9 @@ It needs a UTF-8 terminal of at least 80 by 24, and can be played without color 
 | Key | What it does |
 |-|-|
 | Space | Say when |
-| Enter | Start the knife, skip to the table once you have your piece, or go on |
-| Left, Right | Look through the tables so far |
+| Enter | Start the knife, or leave a table: on to what's next, or back to the waiting knife |
+| s | Skip to the table, once you have your piece |
+| Left, Right | Look through the finished pancakes' tables. Left opens them while the knife waits to start, and from the final scores |
 | p | Pause |
 | ? | Show the rules |
 | n | Start a new game, from the final scores |
@@ -34,6 +35,8 @@ The proofs are about the game's state. They stop short of the keys and the scree
   again. None is taken while the knife rests, or while nothing is behind the blade.
 - The pancakes are served in turn, and the game doesn't go on to a table or the final scores early.
   Leaving a table serves the next pancake with the knife waiting, or after the last, ends the game.
+- A table is only ever open for a finished pancake, and opening one changes nothing in the game. If
+  you looked back from a waiting knife, leaving returns you to it with nothing changed.
 - Priority moves on a seat with each pancake, so everyone has every place in it equally often.
 - A tick ends the same way whatever your tastes are, and nobody's tastes change during a game.
 - Short of the far rim, a rival calls just when there's a piece that has reached an even share of

@@ -1,6 +1,7 @@
 // The state of the interface, and what the player can do to it.
 import random { Rng }
 import ./game { Game, Number }
+import ./round { Round }
 
 pub type Phase =
   | ready  // The pancake is served, and the knife waits for the player to start it.
@@ -33,11 +34,20 @@ pub type App {
   claim if @is_calling { can_call(@game, @phase) }
   // What's on the screen suits the state of the game, so no table is shown early.
   claim match @phase {
-    :ready | :gliding => not @game.serving().round.is_over()
+    :ready => is_uncut(@game.serving().round)
+    :gliding => not @game.serving().round.is_over()
     :resting => not @game.serving().round.has_offer()
-    :table(number) => @game.servings[number].round.is_over() and @game.serving().round.is_over()
+    :table(number) => can_show_table(@game, number)
     :final => @game.is_over()
   }
+
+spec fn is_uncut(round: Round) -> Bool { not round.is_over() and round.blade == 0 }
+
+// A table is for a finished pancake, and is never shown while another is being cut.
+spec fn can_show_table(current: Game, number: Number) -> Bool {
+  round = current.serving().round
+  current.servings[number].round.is_over() and (round.is_over() or is_uncut(round))
+}
 
 spec fn can_call(current: Game, phase: Phase) -> Bool {
   round = current.serving().round
@@ -109,7 +119,8 @@ pub fn App.skip_to_table(edit self) {
 }
 
 pub fn App.show_table(edit self, number: Number) {
-  require @game.servings[number].round.is_over() and @game.serving().round.is_over()
+  require @phase is :ready | :table(_) | :final
+  require @game.servings[number].round.is_over()
   claim @game == old @game and @phase == :table(number)
 
   @phase = :table(number)
@@ -119,8 +130,11 @@ pub fn App.leave_table(edit self) {
   require @phase is :table(_)
   claim @game.servings == (old @game).servings
 
-  // The next pancake waits for you to start the knife, and the final scores follow the last.
-  claim if (old @game).number < game.pancake_count - 1 {
+  // If you looked back from a waiting knife, you return to it. Otherwise the next pancake waits for
+  // you to start the knife, and the final scores follow the last.
+  claim if not (old @game).serving().round.is_over() {
+    @game == old @game and @phase == :ready
+  } else if (old @game).number < game.pancake_count - 1 {
     @game.number == (old @game).number + 1 and @phase == :ready
   } else {
     @phase == :final
@@ -129,7 +143,7 @@ pub fn App.leave_table(edit self) {
   if @game.is_over() {
     @phase = :final
   } else {
-    @game.serve_next()
+    if @game.serving().round.is_over() { @game.serve_next() }
     @phase = :ready
   }
 }

@@ -86,6 +86,7 @@ test "butter can be seen on a terminal with 16 colors" {
 }
 
 test "whatever colors a terminal has, nothing on any screen is drawn in the color behind it" {
+  set_time_limit(120s)
   palette = each(ColorSupport.all)
   var reader = Player.new(1)
   reader.press("?")

@@ -64,6 +64,13 @@ pub fn Player.wait_for_end(edit self) {
   while @state.phase is :gliding | :resting { @wait_for_next() }
 }
 
+// Starts the knife, keeps quiet to the end, and leaves the table.
+pub fn Player.sit_out_pancake(edit self) {
+  @press("\r")
+  @wait_for_end()
+  @press("\r")
+}
+
 pub fn Player.round(self) -> Round { @state.game.serving().round }
 
 pub fn Player.first_cut_if_quiet(self) -> Piece {
@@ -107,12 +114,17 @@ pub type Scene = ready | gliding | called | cut | table(Int) | final
 // There's an odd number of these, so that each meets every place in the order of priority.
 const plans: [Plan; 5] = [:wait_for(1), :tie, :wait_for(9), :keep_quiet, :wait_for(14)]
 
-// Plays a whole game by the keys, beside the plain model, and passes every screen to `check`. After
-// the final scores it looks back through the tables.
+// Plays a whole game by the keys, beside the plain model, and passes every screen to `check`. It
+// looks back through the tables before each pancake, and after the final scores.
 pub fn play_along(seed: Size, check: fn(Scene, Player, Model)) {
   var player = Player.new(seed), plain = Model.new(player.state.game)
   for number in 0..8 {
-    if number > 0 { plain.serve_next() }
+    if number > 0 {
+      plain.serve_next()
+      look_back(edit player, plain, number, check)
+      player.press("\r")
+    }
+
     check(:ready, player, plain)
     player.press("\r")
     share_pancake(edit player, edit plain, plans[(seed + number) % plans.size], check)
@@ -121,7 +133,11 @@ pub fn play_along(seed: Size, check: fn(Scene, Player, Model)) {
   }
 
   check(:final, player, plain)
-  for number in reverse 0..8 {
+  look_back(edit player, plain, 8, check)
+}
+
+fn look_back(edit player: Player, plain: Model, finished: Int, check: fn(Scene, Player, Model)) {
+  for number in reverse 0..finished {
     player.press(left_key)
     check(:table(number), player, plain)
   }

@@ -1,5 +1,5 @@
 // These tests read every table of whole games, and compare it with the plain model. They see each
-// table twice: after its pancake, and looking back from the end.
+// table after its pancake, and looking back from each later pancake and from the end.
 import ./model { Model }
 import ./player { Player, play_along }
 

@@ -76,7 +76,12 @@ fn handle_events(edit state: App) {
 
 fn phase_events(edit state: App) {
   match state.phase {
-    :ready => if ui.is_pressed(:enter, help: "start the knife") { state.start_knife() }
+    :ready => {
+      if ui.is_pressed(:enter, help: "start the knife") { state.start_knife() }
+      if state.game.number > 0 and ui.is_pressed(:left, help: "tables") {
+        state.show_table(state.game.number - 1)
+      }
+    }
     :gliding => {
       knife_keys(edit state)
       if is_time_up(edit state, tick_time) { state.tick() }
@@ -106,7 +111,7 @@ fn is_time_up(edit state: App, time: Duration) -> Bool {
 fn knife_keys(edit state: App) {
   if state.are_you_in() {
     if ui.is_pressed(:char(' '), help: "say when") { state.say_when() }
-  } else if ui.is_pressed(:enter, help: "skip to the table") {
+  } else if ui.is_pressed(:char('s'), help: "skip to the table") {
     state.skip_to_table()
   }
 
@@ -114,10 +119,17 @@ fn knife_keys(edit state: App) {
 }
 
 fn table_keys(edit state: App, number: Number) {
-  next = if state.game.is_over() { "final scores" } else { "next pancake" }
+  is_knife_waiting = not state.game.serving().round.is_over()
+  latest = if is_knife_waiting { state.game.number - 1 } else { state.game.number }
+  next = if is_knife_waiting {
+    "back to the knife"
+  } else if state.game.is_over() {
+    "final scores"
+  } else {
+    "next pancake"
+  }
+
   if ui.is_pressed(:enter, help: next) { state.leave_table() }
   if number > 0 and ui.is_pressed(:left, help: "earlier table") { state.show_table(number - 1) }
-  if number < state.game.number and ui.is_pressed(:right, help: "later table") {
-    state.show_table(number + 1)
-  }
+  if number < latest and ui.is_pressed(:right, help: "later table") { state.show_table(number + 1) }
 }

@@ -93,7 +93,7 @@ test "a key that's pressed during a stall acts on the screen that you were looki
   var player = started(seed)
   while player.state.phase is :gliding | :resting {
     due = player.session.next_timeout() else panic("no timer is running")
-    for key in [" ", "\r", "p", "?"] {
+    for key in [" ", "\r", "s", "p", "?"] {
       var prompt = copy player, stalled = copy player
       prompt.press(key)
       stalled.press_during_stall(key, due + shortest_stall + Duration.from_ms(longer_by))
@@ -107,7 +107,7 @@ test "a key that's pressed during a stall acts on the screen that you were looki
 test "no key but Space calls" {
   var player = started(1)
   player.wait_ticks(3)
-  player.press(each("\r", "n", "x", "pp", "??", "?\r", left_key, right_key))
+  player.press(each("\r", "s", "n", "x", "pp", "??", "?\r", left_key, right_key))
   player.wait_ticks(1)
   expect player.round().blade == 4 and player.round().pieces.is_empty()
 }
@@ -230,7 +230,7 @@ test "skipping to the table doesn't change who gets what" {
   hasty.wait_ticks(5)
   hasty.press(" ")
   hasty.wait_ticks(1)
-  hasty.press("\r")
+  hasty.press("s")
   expect hasty.screen == patient.screen
 }
 
@@ -244,7 +244,7 @@ test "you can skip while the knife glides too, and see that pancake's table" {
   player.wait(rest)
   player.wait_ticks(2)
   expect player.state.phase == :gliding
-  player.press("\r")
+  player.press("s")
   expect player.text(0) == "Pancake 2 of 8 What every piece was worth"
 }
 
@@ -279,6 +279,7 @@ test "a table that Enter has left unseen is one Left away" {
 const all_keys: List<Text> = [" ", "\r", "s", "p", "n", "?", left_key, right_key]
 
 test "no key that acts while the knife runs can take you past the table, however often it comes" {
+  set_time_limit(120s)
   play_along(1, (scene, player, plain) => {
     if scene is not :gliding | :cut { return }
     for key in all_keys {
@@ -311,17 +312,68 @@ test "between pancakes, the arrows reach every finished table and no other, and 
   })
 }
 
-test "the list of keys says what you can do next" {
+// The keys for a table, when `latest` is the last one that's finished.
+fn expected_table_keys(enter: Str, number: Int, latest: Int) -> Text {
+  earlier = if number > 0 { " left earlier table" } else { "" }
+  later = if number < latest { " right later table" } else { "" }
+  "enter {enter}{earlier}{later}"
+}
+
+test "the list of keys says what you can do next, and the other keys do nothing" {
   play_along(1, (scene, player, plain) => {
+    latest = plain.number()
     expected = match scene {
-      :ready => "enter start the knife"
-      :final => "n new game"
-      :table(_) => if plain.number() == 7 { "enter final scores" } else { "enter next pancake" }
-      else => if plain.waiting().has(:you) { "space say when" } else { "enter skip to the table" }
+      :ready =>
+        Text(if latest > 0 { "enter start the knife left tables" } else { "enter start the knife" })
+      :final => "n new game left tables"
+      :table(number) if not plain.waiting().is_empty() =>
+        expected_table_keys("back to the knife", number, latest - 1)
+      :table(number) => expected_table_keys(
+        if latest == 7 { "final scores" } else { "next pancake" },
+        number,
+        latest,
+      )
+      else => if plain.waiting().has(:you) {
+        "space say when p pause"
+      } else {
+        "s skip to the table p pause"
+      }
     }
 
-    expect player.text(23).starts_with(expected) and player.text(23).ends_with("? help q quit")
+    expect player.text(23) == "{expected} ? help q quit"
+    for (name, key) in [("enter", "\r"), ("s", "s"), ("left", left_key), ("right", right_key)] {
+      var trial = copy player
+      trial.press(key)
+      expect (trial.screen != player.screen) == expected.words().has(name)
+    }
   })
+}
+
+test "from the third pancake you can look back at two tables, and return to the waiting knife" {
+  var player = Player.new(1)
+  for _ in 0..2 { player.sit_out_pancake() }
+  for (key, number) in [(left_key, 1), (right_key, 1), (left_key, 0)] {
+    player.press(key)
+    expect player.table_shown() == number
+  }
+
+  player.press("\r")
+  player.wait_ticks(3)
+  expect player.text(0) == "Pancake 3 of 8 Ties go to: Otto > Pip > You > Mabel"
+  expect player.text(14) == "Look it over, then press Enter to start the knife."
+  expect player.text(16).replace("─", "") == "You 52 Mabel 72 Otto 66 Pip 61"
+}
+
+test "the final scores are the same whether or not you look back" {
+  looks_back = each(false, true)
+  var player = Player.new(1)
+  for number in 0..8 {
+    if looks_back and number > 0 { player.press("{left_key.repeat(number)}{right_key}\r") }
+    player.sit_out_pancake()
+  }
+
+  expect player.state.phase == :final
+  expect Diner.all.map(who => player.state.game.score(who)) == [171, 289, 270, 234]
 }
 
 test "each new game is a new deal" {
@@ -462,26 +514,30 @@ test "no mix of keys, waits and resizes breaks the game" (
   steps: List<u8>,
   has_stalls: Bool,
 ) {
-  keys = ["\r", "\r", "\r", " ", " ", "pp", "p", "??", "?", "n", left_key, right_key]
+  keys = ["\r", "\r", "\r", " ", " ", "s", "pp", "p", "??", "?", "n", left_key, right_key]
   var player = Player.new(seed)
   tastes = Diner.all.map(who => player.state.game.taste_of(who))
   for step in steps.first_items(60) {
-    match step % 16 {
-      12 | 13 => player.wait_ticks(step / 32)
+    match step % 17 {
+      13 | 16 => player.wait_ticks(step / 32)
       14 => {
         // A key and a timer arrive together, on time or after a stall.
         due = player.session.next_timeout() else 0ms
         player.session.advance(if has_stalls { due + rest } else { due })
-        player.press(keys[step / 16 % keys.size])
+        player.press(keys[step / 17 % keys.size])
       }
       15 => player.session.resize(
         if step < 200 { (80 + step / 16, 24) } else { (Int(step) - 200, 3) }
       )
-      else => player.press(keys[step % 16])
+      else => player.press(keys[step % 17])
     }
 
     expect Diner.all.map(who => player.state.game.taste_of(who)) == tastes
-    if player.state.phase is :table(_) | :final { expect player.round().is_over() }
+    if player.state.phase == :final { expect player.round().is_over() }
+    if player.state.phase is :table(number) {
+      expect player.state.game.servings[number].round.is_over()
+      expect player.round().is_over() or player.round().blade == 0
+    }
   }
 }
 

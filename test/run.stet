@@ -35,7 +35,7 @@ fn main() {
   wait_for(terminal, edit screen, "Pancake 1 of 8")
   terminal.add("\r".bytes)
   wait_for(terminal, edit screen, "skip to the table", typing: " ")
-  terminal.add("\r".bytes)
+  terminal.add("s".bytes)
   wait_for(terminal, edit screen, "What every piece was worth")
   terminal.add("q".bytes)
 
