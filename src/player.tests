@@ -47,6 +47,16 @@ pub fn Player.press_during_stall(edit self, keys: Str, time: Duration) {
   @wait(time)
 }
 
+// The program runs for this long without being held up, so every timer is on time.
+pub fn Player.run_for(edit self, time: Duration) {
+  var left = time
+  while left > 0ms {
+    stretch = min(left, @session.next_timeout() else left)
+    @wait(stretch)
+    left -= stretch
+  }
+}
+
 pub fn Player.wait_ticks(edit self, ticks: Int) {
   for _ in 0..ticks { @wait(tick) }
 }

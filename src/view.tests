@@ -64,6 +64,29 @@ test "a call that's made during a stall is for the piece that was on the screen"
   expect piece.owner == :you and piece.to == columns
 }
 
+test "held up for 380 ms of every 400, the knife moves a column for every two stalls" {
+  var player = started(1)
+  for _ in 0..20 {
+    player.wait(380ms)
+    player.run_for(20ms)
+  }
+
+  expect player.round().blade == 10
+}
+
+test "a call that's made during a second stall wins the tie, for the piece that was on the screen" {
+  var player = started(1)
+  player.wait_ticks(17)
+  player.wait(500ms)
+  player.run_for(20ms)
+  player.press_during_stall(" ", 500ms)
+  player.run_for(20ms)
+  expect player.round().pieces
+    == [round.Piece { owner: :you, from: 0, to: 17, callers: [:you, :otto] }]
+  player.press("s")
+  expect player.state.game.score(:you) == 31
+}
+
 type Millis = Int where 0 <= it <= 700
 
 test "however unevenly the program gets to run, every column is on the screen for a whole tick" (
