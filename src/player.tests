@@ -1,7 +1,7 @@
 // A player for tests, who plays through a Session, which runs the view with no terminal.
 import extra/term_ui as ui
 import extra/tui { Frame }
-import ./app { App }
+import ./app { App, Phase }
 import ./model { Model, Plan }
 import ./pancake { Cell }
 import ./round { Piece, Round }
@@ -56,6 +56,15 @@ pub fn Player.run_for(edit self, time: Duration) {
     left -= stretch
   }
 }
+
+// The program is held up until this long after its next timer, and finds these keys waiting.
+pub fn Player.hold_up(edit self, late_by: Duration, keys: Str = "") {
+  due = @session.next_timeout() else panic("no timer is running")
+  @press_during_stall(keys, due + late_by)
+}
+
+// This changes at every tick, and at the end of every rest.
+pub fn Player.progress(self) -> (Phase, Round) { (@state.phase, @round()) }
 
 pub fn Player.wait_ticks(edit self, ticks: Int) {
   for _ in 0..ticks { @wait(tick) }

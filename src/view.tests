@@ -4,6 +4,8 @@ import ./pancake
 import ./player { Player, left_key, play_along, rest, right_key, shortest_stall, started, tick }
 import ./round
 
+const all_keys: List<Text> = [" ", "\r", "s", "p", "n", "?", left_key, right_key]
+
 test "the knife waits for Enter, and then keeps its pace whatever keys are pressed" {
   var player = Player.new(1)
   player.wait_ticks(50)
@@ -124,6 +126,72 @@ test "a key that's pressed during a stall acts on the screen that you were looki
     }
 
     player.wait_for_next()
+  }
+}
+
+test "every tick and every rest starts again at the first stall, and is over just after the second" (
+  seed: Int,
+  longer_by: [Millis; 2],
+) {
+  var player = started(seed), steady = started(seed)
+  while steady.state.phase is :gliding | :resting {
+    player.hold_up(shortest_stall + Duration.from_ms(longer_by[0]))
+    player.run_for(20ms)
+    expect player.screen == steady.screen
+
+    player.hold_up(shortest_stall + Duration.from_ms(longer_by[1]))
+    player.run_for(5ms)
+    steady.wait_for_next()
+    expect player.screen == steady.screen
+  }
+}
+
+// Holds the program up at each of its timers, with no time to run in between, until it moves on.
+fn Player.struggle_on(edit self, late_by: Duration) {
+  seen = @progress()
+  for _ in 0..3 {
+    if @progress() == seen { @hold_up(late_by) }
+  }
+
+  expect @progress() != seen
+}
+
+test "even if every timer is late, every pancake comes to an end" (
+  seed: Int,
+  late_by: [Millis; 5],
+) {
+  var player = started(seed), steady = started(seed), steps = 0
+  while player.state.phase is :gliding | :resting {
+    player.struggle_on(Duration.from_ms(late_by[steps % late_by.size]))
+    steady.wait_for_next()
+    expect player.screen == steady.screen
+    steps += 1
+  }
+}
+
+test "however many stalls come in a row, and however short, a waiting key is for the screen" {
+  set_time_limit(120s)
+  late_by = each(0ms, shortest_stall - 1ms, shortest_stall)
+  var player = started(each(1, 2))
+  while player.state.phase is :gliding | :resting {
+    for key in all_keys + [" p", "x "] {
+      var prompt = copy player, stalled = copy player
+      prompt.press(key)
+      stalled.hold_up(late_by, key)
+
+      // The key comes first, and then the tick or the end of the rest, unless the key stopped it.
+      if prompt.session.next_timeout() is not none {
+        if stalled.progress() == prompt.progress() { stalled.struggle_on(0ms) }
+        prompt.struggle_on(0ms)
+      }
+
+      expect stalled.state.game == prompt.state.game and stalled.screen == prompt.screen
+    }
+
+    player.hold_up(500ms)
+
+    // Take a piece part of the way along, so that there's something to skip.
+    if player.round().blade == 25 { player.press(" ") }
   }
 }
 
@@ -298,8 +366,6 @@ test "a table that Enter has left unseen is one Left away" {
   player.press(left_key)
   expect player.text(0) == "Pancake 1 of 8 What every piece was worth"
 }
-
-const all_keys: List<Text> = [" ", "\r", "s", "p", "n", "?", left_key, right_key]
 
 test "no key that acts while the knife runs can take you past the table, however often it comes" {
   set_time_limit(120s)
