@@ -18,7 +18,8 @@
 4. My rivals never see my tastes, and their own don't change during a game.
 5. The table is honest: for every diner the four pieces add up to 100, and each is less than a point
    from its exact share. Each diner scores what their own piece is worth to them.
-6. The knife moves one column a tick until someone calls, so every pancake comes to an end.
+6. The knife moves one column a tick until someone calls. However often the program is held up,
+   every pancake comes to an end, and my call is for the piece that was on the screen.
 7. Looking at tables changes nothing in the game, and never shows a table for an unfinished pancake.
 
 ## Other rules
@@ -33,7 +34,10 @@
 - The knife moves a column every 280 ms. A call counts on the next tick, for the piece on the
   screen, even if there's a pause or a stall in between.
 - If the program is held up for 50 ms or more past a tick or the end of a rest, as by Ctrl-Z or a
-  busy machine, that wait starts again. The knife never makes up for lost time.
+  busy machine, that wait starts again, at most once. If it's held up again, the tick happens or the
+  rest ends. The knife never makes up for lost time.
+- Keys that are waiting at a tick or the end of a rest are dealt with first, for the screen that was
+  showing. If one of them pauses, opens the help or skips, that tick or end doesn't happen.
 - After a cut, the knife rests for 1.5 s. Space does nothing then, or while nothing is behind the
   blade, so a late call doesn't buy a sliver.
 - A diner who loses a tie stays in, and has to call again.
@@ -50,5 +54,6 @@
 - The list of keys always says what Enter, s, Left and Right will do. One that isn't listed does
   nothing, as Enter does while the knife glides or rests.
 - Diners with the same final score share the win.
-- The knife stands still during a pause or the help, and while the window is too small.
+- The knife stands still during a pause or the help, and while the window is too small. A new wait
+  begins afterward, and may itself start again once.
 - Nothing is saved, and q quits without asking.

@@ -23,6 +23,10 @@ It needs a UTF-8 terminal of at least 80 by 24, and can be played without color 
 | n | Start a new game, from the final scores |
 | q | Quit |
 
+## Limits
+- If the program is held up in the half millisecond or so between a tick and drawing it, a call made
+  during that hold-up is for the column that it was about to draw.
+
 ## What's proved
 The proofs are about the game's state. They stop short of the keys and the screen.
 - When a pancake is finished, every cell has gone to exactly one diner, and every diner has exactly
@@ -58,8 +62,9 @@ These take a piece's worth as the code adds it up. That it's 8, 3, 1 or 0 a cell
   screen. Of the colors, they check only that each topping has its own, and that nothing is drawn in
   the color behind it, even on a terminal with just 16.
 - What each key does, including that only Space calls, and that skipping to the table doesn't change
-  who gets what. Also the knife's pace, and that it waits in a pause, the help, a small window or a
-  stall.
+  who gets what. Also the knife's pace, and that it waits in a pause, the help or a small window.
+- What happens when the program is held up: that a wait starts again just once, that the ticks keep
+  coming, and that a waiting key acts on the screen that was showing.
 - Scattering the toppings, and dealing the tastes and the margins.
 - The fidgeting, the best call that's shown under the table, and that it takes judgment to win.
 

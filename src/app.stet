@@ -17,8 +17,6 @@ pub type App {
   pub readonly is_calling: Bool = false,
   pub is_paused: Bool = false,
   pub is_help_open: Bool = true,
-  // The view names its timers by this, and changes it to start them again.
-  pub timer_number: Int = 0,
   rng: Rng,
 }
   // Only saying when makes a call, and it doesn't outlast the tick that it was made for. So if you
@@ -65,6 +63,11 @@ pub fn App.start_knife(edit self) {
   claim @game == old @game and @phase == :gliding
 
   @phase = :gliding
+}
+
+// Whether a tick or the end of a rest is on its way.
+pub fn App.is_knife_running(self) -> Bool {
+  @phase is :gliding | :resting and not @is_paused and not @is_help_open
 }
 
 pub fn App.are_you_in(self) -> Bool { @game.serving().round.waiting.has(:you) }

@@ -7,6 +7,7 @@ import screen_io { ScreenIo }
 import terminal
 import extra/term_ui as ui
 import ./app { App }
+import ./pace { Pace }
 import ./view
 
 // Call "When!" on a moving knife, before your rivals claim the piece of pancake.
@@ -20,10 +21,11 @@ Options is cli.Cli { seed as "--seed N" }
 const time_to_stop = 5s
 
 // Takes over the terminal, runs the view until it ends, and then puts the terminal back.
-fn run_on_screen(edit app: App) -> ui.Ending {
+fn run_on_screen(app: App) -> ui.Ending {
+  var state = (app, Pace.new())
   (ending, received) = terminal.full_screen(time_to_stop, screen => with ScreenIo = screen.io() {
-    ui.run(edit app, (edit draft, edit provider) => with ui.View = edit provider {
-      view.show(edit draft)
+    ui.run(edit state, (edit draft, edit provider) => with ui.View = edit provider {
+      view.show(edit draft.0, edit draft.1)
     })
   })
 
@@ -34,8 +36,8 @@ fn run_on_screen(edit app: App) -> ui.Ending {
 
 fn main() -> u8 {
   options = cli.read<Options>("saywhen") catch e { return cli.report(e) }
-  var app = App.new(options.seed else Random.below(Int.max_value()))
-  ending = run_on_screen(edit app) catch e {
+  app = App.new(options.seed else Random.below(Int.max_value()))
+  ending = run_on_screen(app) catch e {
     return io.report(1, "saywhen: can't use the terminal: {e}")
   }
 

@@ -3,6 +3,7 @@ import extra/term_ui as ui
 import extra/tui { Frame }
 import ./app { App, Phase }
 import ./model { Model, Plan }
+import ./pace { Pace }
 import ./pancake { Cell }
 import ./round { Piece, Round }
 import ./view
@@ -15,7 +16,7 @@ pub const shortest_stall = 50ms
 pub const left_key = "\x1b[D"
 pub const right_key = "\x1b[C"
 
-pub data Player { state: App, session: ui.Session, screen: Text = "" }
+pub data Player { state: App, timing: Pace = Pace.new(), session: ui.Session, screen: Text = "" }
 
 // A player who has read the help, and is looking at the first pancake.
 pub fn Player.new(seed: Int) -> Player {
@@ -26,12 +27,17 @@ pub fn Player.new(seed: Int) -> Player {
 
 pub fn Player.render(edit self) -> Frame {
   edit state = @state
-  @session.render((edit provider) => with ui.View = edit provider { view.show(edit state) })
+  edit timing = @timing
+  @session.render((edit provider) => with ui.View = edit provider {
+    view.show(edit state, edit timing)
+  })
 }
 
 pub fn Player.look(edit self) { @screen = @render().text() }
 
+// The player has seen the screen, so these keys come a moment after it was drawn.
 pub fn Player.press(edit self, keys: Str) {
+  @session.advance(1us)
   @session.send_keys(keys)
   @look()
 }

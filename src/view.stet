@@ -1,37 +1,37 @@
-// Which screen is shown, and what each key and timer does.
+// Which screen is shown, and what each key does.
 import extra/term_ui as ui
-import extra/tui { Frame }
+import extra/tui { Frame, Key }
 import ./app { App }
 import ./final_screen
 import ./game { Number }
 import ./help_screen
+import ./pace { Pace }
 import ./paint
 import ./play_screen
 import ./table_screen
 
-const tick_time = 280ms
-const rest_time = 1500ms
-
-// A timer that's this late means that the program was held up.
-const stall_time = 50ms
+const quit_key: Key = :char('q')
 
 // This runs again after every key or timer, so the state may change only inside a handler.
-pub fn show(edit state: App) {
+pub fn show(edit state: App, edit timing: Pace) {
   ui.with_size((columns, rows) => {
     if columns < paint.columns or rows <= paint.rows {
       ui.text("The game is waiting for a window of at least {paint.columns} by {paint.rows + 1}.")
       ui.key_help()
+      timing.stop()
     } else {
       centered(() => {
         ui.canvas(height: :fixed(paint.rows), (edit frame) => draw(edit frame, state))
         ui.key_help()
       })
 
-      handle_events(edit state)
+      handle_waiting_keys(edit state, edit timing)
+      handle_keys(edit state, (key, help) => ui.is_pressed(key, help: help))
+      timing.keep(edit state)
     }
   })
 
-  if ui.is_pressed(:char('q'), help: "quit") { ui.quit() }
+  if ui.is_pressed(quit_key, help: "quit") { ui.quit() }
 }
 
 fn draw(edit frame: Frame, state: App) {
@@ -54,11 +54,22 @@ fn centered(children: fn()) {
   ui.spacer()
 }
 
-// A timer runs only while the view asks for it, so the knife stands still during a pause or the
-// help.
-fn handle_events(edit state: App) {
+// A key that was waiting at a tick, or at the end of a rest, acts on the screen before that.
+fn handle_waiting_keys(edit state: App, edit timing: Pace) {
+  ui.intercept_keys(event => {
+    :key(pressed, :plain) = event else return false
+    pressed != quit_key
+      and timing.put_key_first(
+        edit state,
+        (edit seen) => handle_keys(edit seen, (key, _) => key == pressed),
+      )
+  })
+}
+
+// `is_pressed` is asked about each key that works now, and is given its words for the list of keys.
+fn handle_keys(edit state: App, is_pressed: fn(Key, Str) -> Bool) {
   if state.is_help_open {
-    if ui.is_pressed(:enter, help: "play") or ui.is_pressed(:escape) or ui.is_pressed(:char('?')) {
+    if is_pressed(:enter, "play") or is_pressed(:escape, "") or is_pressed(:char('?'), "") {
       state.is_help_open = false
     }
 
@@ -66,59 +77,42 @@ fn handle_events(edit state: App) {
   }
 
   if state.is_paused {
-    if ui.is_pressed(:char('p'), help: "carry on") { state.is_paused = false }
+    if is_pressed(:char('p'), "carry on") { state.is_paused = false }
   } else {
-    phase_events(edit state)
+    phase_keys(edit state, is_pressed)
   }
 
-  if ui.is_pressed(:char('?'), help: "help") { state.is_help_open = true }
+  if is_pressed(:char('?'), "help") { state.is_help_open = true }
 }
 
-fn phase_events(edit state: App) {
+fn phase_keys(edit state: App, is_pressed: fn(Key, Str) -> Bool) {
   match state.phase {
     :ready => {
-      if ui.is_pressed(:enter, help: "start the knife") { state.start_knife() }
-      if state.game.number > 0 and ui.is_pressed(:left, help: "tables") {
+      if is_pressed(:enter, "start the knife") { state.start_knife() }
+      if state.game.number > 0 and is_pressed(:left, "tables") {
         state.show_table(state.game.number - 1)
       }
     }
-    :gliding => {
-      knife_keys(edit state)
-      if is_time_up(edit state, tick_time) { state.tick() }
-    }
-    :resting => {
-      knife_keys(edit state)
-      if is_time_up(edit state, rest_time) { state.end_rest() }
-    }
-    :table(number) => table_keys(edit state, number)
+    :gliding | :resting => knife_keys(edit state, is_pressed)
+    :table(number) => table_keys(edit state, number, is_pressed)
     :final => {
-      if ui.is_pressed(:char('n'), help: "new game") { state.play_again() }
-      if ui.is_pressed(:left, help: "tables") { state.show_table(state.game.number) }
+      if is_pressed(:char('n'), "new game") { state.play_again() }
+      if is_pressed(:left, "tables") { state.show_table(state.game.number) }
     }
   }
 }
 
-// Returns true once the player has had this long with the screen. After a stall the wait starts
-// again, because timers are handled before keys, and any that are waiting were meant for this
-// screen.
-fn is_time_up(edit state: App, time: Duration) -> Bool {
-  is_due = ui.after("due {state.timer_number}", time)
-  has_stalled = ui.after("stall {state.timer_number}", time + stall_time)
-  if is_due { state.timer_number += 1 }
-  is_due and not has_stalled
-}
-
-fn knife_keys(edit state: App) {
+fn knife_keys(edit state: App, is_pressed: fn(Key, Str) -> Bool) {
   if state.are_you_in() {
-    if ui.is_pressed(:char(' '), help: "say when") { state.say_when() }
-  } else if ui.is_pressed(:char('s'), help: "skip to the table") {
+    if is_pressed(:char(' '), "say when") { state.say_when() }
+  } else if is_pressed(:char('s'), "skip to the table") {
     state.skip_to_table()
   }
 
-  if ui.is_pressed(:char('p'), help: "pause") { state.is_paused = true }
+  if is_pressed(:char('p'), "pause") { state.is_paused = true }
 }
 
-fn table_keys(edit state: App, number: Number) {
+fn table_keys(edit state: App, number: Number, is_pressed: fn(Key, Str) -> Bool) {
   is_knife_waiting = not state.game.serving().round.is_over()
   latest = if is_knife_waiting { state.game.number - 1 } else { state.game.number }
   next = if is_knife_waiting {
@@ -129,7 +123,7 @@ fn table_keys(edit state: App, number: Number) {
     "next pancake"
   }
 
-  if ui.is_pressed(:enter, help: next) { state.leave_table() }
-  if number > 0 and ui.is_pressed(:left, help: "earlier table") { state.show_table(number - 1) }
-  if number < latest and ui.is_pressed(:right, help: "later table") { state.show_table(number + 1) }
+  if is_pressed(:enter, next) { state.leave_table() }
+  if number > 0 and is_pressed(:left, "earlier table") { state.show_table(number - 1) }
+  if number < latest and is_pressed(:right, "later table") { state.show_table(number + 1) }
 }

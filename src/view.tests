@@ -195,6 +195,33 @@ test "however many stalls come in a row, and however short, a waiting key is for
   }
 }
 
+test "after a pause, the help or a small window, the wait is a new one, whatever stalls came before" {
+  var player = started(1)
+  player.wait_ticks(3)
+  for _ in 0..each(1, 2) { player.hold_up(500ms) }
+  key = each("p", "?", "")
+  if key != "" {
+    player.press(key.repeat(2))
+  } else {
+    for size in [(79, 24), (80, 24)] {
+      player.session.resize(size)
+      player.look()
+    }
+  }
+
+  player.hold_up(500ms)
+  player.run_for(tick - 1ms)
+  expect player.round().blade == 3
+  player.run_for(1ms)
+  expect player.round().blade == 4
+}
+
+test "q quits even if it's waiting at a tick" {
+  var player = started(1)
+  player.hold_up(0ms, "q")
+  expect player.session.has_quit()
+}
+
 test "no key but Space calls" {
   var player = started(1)
   player.wait_ticks(3)
@@ -612,8 +639,10 @@ test "no mix of keys, waits and resizes breaks the game" (
       14 => {
         // A key and a timer arrive together, on time or after a stall.
         due = player.session.next_timeout() else 0ms
-        player.session.advance(if has_stalls { due + rest } else { due })
-        player.press(keys[step / 17 % keys.size])
+        player.press_during_stall(
+          keys[step / 17 % keys.size],
+          if has_stalls { due + rest } else { due },
+        )
       }
       15 => player.session.resize(
         if step < 200 { (80 + step / 16, 24) } else { (Int(step) - 200, 3) }
