@@ -1,15 +1,5 @@
 # Notes
 
-## Open questions
-- SPEC.md says that computer diners call "from their own fixed tastes and the pancake remaining". I
-  count how hungry a diner is as part of their fixed tastes, and let them see how many diners still
-  have to share what remains. Is that too much?
-- SPEC.md doesn't say when the priority rotates. Here it moves on one seat with each pancake, and
-  not after each tie, so that it can't change while the knife is moving.
-- Should the knife wait for a terminal that has stopped drawing, as over a bad connection? It waits
-  only when the program itself is held up, so a frozen screen can cost the player their call.
-  Waiting would take a reply from the terminal for each column.
-
 ## Rules that must always hold
 1. Every cell of a pancake goes to exactly one diner, and every diner gets exactly one piece.
 2. If I call first, I get just what's behind the blade, and I'm out of the round. Nobody is handed
@@ -28,6 +18,9 @@
 - A rival calls once the piece is worth an even share of what remains, plus 5%, 15% or 25% of that
   share. Each game deals those three margins at random. A rival who loathes all that remains calls
   at once.
+- A rival's hunger, which is that margin, is part of their fixed tastes. They may see how many
+  diners are left.
+- Priority moves on one seat with each pancake, and not after each tie.
 - Fidgeting is never a bluff, but it shows early on Pip and late on Otto.
 - A rival says "Mmm!" or "Ugh." if the last two columns behind the blade have three or more cells
   that they love or loathe, going by whichever there are more of. A draw is "Mmm!".
@@ -38,6 +31,7 @@
   rest ends. The knife never makes up for lost time.
 - Keys that are waiting at a tick or the end of a rest are dealt with first, for the screen that was
   showing. If one of them pauses, opens the help or skips, that tick or end doesn't happen.
+- The knife doesn't wait for a terminal that has stopped drawing.
 - After a cut, the knife rests for 1.5 s. Space does nothing then, or while nothing is behind the
   blade, so a late call doesn't buy a sliver.
 - A diner who loses a tie stays in, and has to call again.

@@ -24,6 +24,8 @@ It needs a UTF-8 terminal of at least 80 by 24, and can be played without color 
 | q | Quit |
 
 ## Limits
+- The knife doesn't wait for a terminal that has stopped drawing, as over a bad connection. It moves
+  on behind the frozen screen, which can cost you your call.
 - If the program is held up in the half millisecond or so between a tick and drawing it, a call made
   during that hold-up is for the column that it was about to draw.
 
