@@ -129,7 +129,7 @@ test "a key that's pressed during a stall acts on the screen that you were looki
   }
 }
 
-test "every tick and every rest starts again at the first stall, and is over just after the second" (
+test "each tick and rest starts again at the first stall, and is over just after the second" (
   seed: Int,
   longer_by: [Millis; 2],
 ) {
@@ -195,7 +195,7 @@ test "however many stalls come in a row, and however short, a waiting key is for
   }
 }
 
-test "after a pause, the help or a small window, the wait is a new one, whatever stalls came before" {
+test "after a pause, the help or a small window, the wait is a new one, even after stalls" {
   var player = started(1)
   player.wait_ticks(3)
   for _ in 0..each(1, 2) { player.hold_up(500ms) }
@@ -651,7 +651,7 @@ test "no mix of keys, waits and resizes breaks the game" (
     }
 
     expect Diner.all.map(who => player.state.game.taste_of(who)) == tastes
-    if player.state.phase == :final { expect player.round().is_over() }
+    expect player.state.phase != :final or player.round().is_over()
     if player.state.phase is :table(number) {
       expect player.state.game.servings[number].round.is_over()
       expect player.round().is_over() or player.round().blade == 0
