@@ -1,5 +1,10 @@
 # Notes
 
+## Open questions
+- Is it acceptable that rule 6 has a gap of about half a millisecond in each tick? If a hold-up
+  begins after a tick is played and before it's drawn, a call made during it is for the column that
+  was about to be drawn. Being sure of what was on the screen would take a reply from the terminal.
+
 ## Rules that must always hold
 1. Every cell of a pancake goes to exactly one diner, and every diner gets exactly one piece.
 2. If I call first, I get just what's behind the blade, and I'm out of the round. Nobody is handed
