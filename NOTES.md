@@ -1,9 +1,7 @@
 # Notes
 
 ## Open questions
-- Is it acceptable that rule 6 has a gap of about half a millisecond in each tick? If a hold-up
-  begins after a tick is played and before it's drawn, a call made during it is for the column that
-  was about to be drawn. Being sure of what was on the screen would take a reply from the terminal.
+None.
 
 ## Rules that must always hold
 1. Every cell of a pancake goes to exactly one diner, and every diner gets exactly one piece.
@@ -14,8 +12,18 @@
 5. The table is honest: for every diner the four pieces add up to 100, and each is less than a point
    from its exact share. Each diner scores what their own piece is worth to them.
 6. The knife moves one column a tick until someone calls. However often the program is held up,
-   every pancake comes to an end, and my call is for the piece that was on the screen.
+   every pancake comes to an end, and my call is for the piece that was on the screen. I accept one
+   gap: if a hold-up begins in the half millisecond between a tick and its drawing, a call made
+   during it is for the column that was about to be drawn.
 7. Looking at tables changes nothing in the game, and never shows a table for an unfinished pancake.
+8. The notebook gives nothing away. Until the final scores, the marks, widths and counts depend only
+   on my guesses, the pancakes served and the pieces cut, and never on anyone's real tastes or
+   margins.
+9. If none of my guesses about a rival is wrong, they never call before their mark. If all three are
+   right, they call just when the marked column is the last behind the blade, unless someone cuts
+   first.
+10. The notebook changes nothing in the game. Whatever I write, the same calls get the same pieces
+    and scores.
 
 ## Other rules
 - A cell is worth 8 to a diner who loves its topping, 3 if they like it, 0 if they loathe it, and 1
@@ -50,9 +58,34 @@
 - The even share that's shown is the plate's points divided by the diners, rounded down. Rivals go
   by exact worths, and not by points.
 - A pancake is scored when it's all shared out. An earlier table shows the scores as they are now.
-- The list of keys always says what Enter, s, Left and Right will do. One that isn't listed does
-  nothing, as Enter does while the knife glides or rests.
+- The list of keys always says what Enter, s, g, Left and Right will do, and what the keys do in the
+  notebook. One that isn't listed does nothing, as Enter does while the knife glides or rests.
 - Diners with the same final score share the win.
 - The knife stands still during a pause or the help, and while the window is too small. A new wait
   begins afterward, and may itself start again once.
+- The notebook opens while the knife waits to start and from any table, until the last pancake's
+  knife has started. Leaving it goes back to just where I was, and so does leaving the help from it.
+- Each rival has three entries: loves, likes and margin. All are blank in a new game. Two rivals may
+  have the same guess.
+- The notebook opens at Mabel's loves every time. Left and Right choose the rival, Up and Down choose
+  the entry, and each goes round at the edge.
+- Space steps an entry on, and round to blank again. Loves goes through berries, butter and burnt,
+  likes through the other two in that order, and margin through +5%, +15% and +25%. Changing loves
+  blanks likes, which stays blank while loves is.
+- A rival who's still in, and whose loves I've guessed, has their initial above the last column of
+  the smallest piece that they'd call for if I'm right, from the last cut and with the diners now
+  left. A blank likes or margin could be anything, whatever I've guessed of the others, so the mark
+  is at the earliest call that fits.
+- Marks show while the knife waits, glides, rests or is paused, even when I'm out, but not on tables
+  or once the pancake is all cut. They only move at a cut, so one that the knife passes stays over
+  its column. Where they share a column, the rival who's first in the order for ties is shown.
+- A rival's card and the final scores show my guess as loves, likes and margin, as in "● > ■ +15%",
+  with a ? for each blank.
+- The notebook lists each rival's pieces of the finished pancakes, newest first, even when it's
+  opened from an earlier table. Beside each is the width that my present guess would have marked,
+  from that piece's start and with the diners then left, and it says how many match. A piece that
+  ends at the far rim gets no width and isn't counted. With loves blank, or nothing to count, there's
+  no count.
+- The final scores say how many of the nine entries were right. Each counts by itself, so a likes can
+  be right under a wrong loves. A blank isn't right, and guesses earn no points.
 - Nothing is saved, and q quits without asking.
