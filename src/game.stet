@@ -9,7 +9,7 @@ import ./taste { Taste }
 pub const pancake_count = 8
 
 // With these, a player who never calls seldom wins, and one who reads the rivals usually does.
-const hungers: [Hunger; 3] = [105, 115, 125]
+pub const hungers: [Hunger; 3] = [105, 115, 125]
 
 // Pancakes are numbered from 0.
 pub type Number = Int where 0 <= it < pancake_count

@@ -1,0 +1,47 @@
+// The guess after each of this many steps of one entry.
+fn steps(take guess: Guess, entry: Entry, count: Int) -> List<Guess> {
+  var seen = List<Guess>()
+  for _ in 0..count {
+    guess.step(entry)
+    seen.push(guess)
+  }
+
+  seen
+}
+
+test "loves goes through berries, butter and burnt, and round to blank" {
+  expect steps(Guess {}, :loves, 4)
+    == [Guess { loves: :berry }, Guess { loves: :butter }, Guess { loves: :burnt }, Guess {}]
+}
+
+test "likes goes through the other two in that order, and round to blank" {
+  (loves, first, second) = each(
+    (Cell.berry, Cell.butter, Cell.burnt),
+    (Cell.butter, Cell.berry, Cell.burnt),
+    (Cell.burnt, Cell.berry, Cell.butter),
+  )
+  guess = Guess { loves, hunger: 115 }
+  expect steps(guess, :likes, 3)
+    == [Guess { ..guess, likes: first }, Guess { ..guess, likes: second }, guess]
+}
+
+test "the margin goes through 5, 15 and 25%, and round to blank" {
+  guess = each(Guess {}, Guess { loves: :burnt, likes: :berry })
+  expect steps(guess, :margin, 4) == [
+    Guess { ..guess, hunger: 105 },
+    Guess { ..guess, hunger: 115 },
+    Guess { ..guess, hunger: 125 },
+    guess,
+  ]
+}
+
+test "changing loves blanks likes and keeps the margin" {
+  expect steps(Guess { loves: :berry, likes: :burnt, hunger: 115 }, :loves, 1)
+    == [Guess { loves: :butter, hunger: 115 }]
+  expect steps(Guess { loves: :burnt, likes: :berry, hunger: 115 }, :loves, 1)
+    == [Guess { hunger: 115 }]
+}
+
+test "likes can't be guessed while loves is blank" {
+  expect Entry.all.filter(entry => Guess {}.can_step(entry)) == [:loves, :margin]
+}
