@@ -1,6 +1,7 @@
 // The state of the interface, and what the player can do to it.
 import random { Rng }
 import ./game { Game, Number }
+import ./notebook { Cursor, Notebook }
 import ./round { Round }
 
 pub type Phase =
@@ -17,6 +18,9 @@ pub type App {
   pub readonly is_calling: Bool = false,
   pub is_paused: Bool = false,
   pub is_help_open: Bool = true,
+  pub readonly notebook: Notebook = Notebook.new(),
+  // This is none unless the notebook is open, over the screen for the phase.
+  pub readonly cursor: Cursor? = none,
   rng: Rng,
 }
   // Only saying when makes a call, and it doesn't outlast the tick that it was made for. So if you
@@ -59,7 +63,7 @@ pub fn App.new(seed: Int) -> App {
 }
 
 pub fn App.start_knife(edit self) {
-  require @phase == :ready
+  require @phase == :ready and @cursor is none
   claim @game == old @game and @phase == :gliding
 
   @phase = :gliding
@@ -155,5 +159,23 @@ pub fn App.play_again(edit self) {
   require @phase == :final
 
   @game = Game.new(edit @rng)
+  @notebook = Notebook.new()
   @phase = :ready
 }
+
+// Once the last pancake's knife has started, any table is of a game that's over.
+pub fn App.can_open_notebook(self) -> Bool { @phase is :ready | :table(_) and not @game.is_over() }
+
+pub fn App.open_notebook(edit self) {
+  require @can_open_notebook()
+
+  @cursor = Cursor {}
+}
+
+pub fn App.move_cursor(edit self, across: Int, down: Int) {
+  @cursor = (@cursor else panic("the notebook is open")).moved(across, down)
+}
+
+pub fn App.step_entry(edit self) { @notebook.step(@cursor else panic("the notebook is open")) }
+
+pub fn App.close_notebook(edit self) { @cursor = none }

@@ -51,7 +51,7 @@ fn draw_tastes(edit frame: Frame, row: Int, current: Game, who: Diner) {
   frame.put_row(12, row, [paint.name(who)])
   taste = current.taste_of(who)
   for at, cell in [taste.loves, taste.likes, taste.loathes()] {
-    frame.put_row(22 + 12 * at, row, [plate.swatch(cell), run(" {plate.cell_name(cell)}")])
+    frame.put_row(22 + 12 * at, row, plate.legend(cell))
   }
 
   if current.rivals.first_where(rival => rival.who == who) is some(rival) {

@@ -47,6 +47,9 @@ table ink(cell: Cell) -> Color {
 // A cell as it looks on the pancake, for use in a line of text.
 pub fn swatch(cell: Cell) -> Run { paint.run(mark(cell), cell_style(cell)) }
 
+// A cell's mark, and then its name.
+pub fn legend(cell: Cell) -> List<Run> { [swatch(cell), paint.run(" {cell_name(cell)}")] }
+
 // How much of each topping a piece has.
 pub fn topping_counts(cake: Pancake, piece: Piece) -> List<Run> {
   var runs = List<Run>()

@@ -2,6 +2,7 @@
 import extra/term_ui as ui
 import extra/tui { Frame }
 import ./app { App, Phase }
+import ./diner { Diner }
 import ./model { Model, Plan }
 import ./pace { Pace }
 import ./pancake { Cell }
@@ -15,6 +16,8 @@ pub const shortest_stall = 50ms
 
 pub const left_key = "\x1b[D"
 pub const right_key = "\x1b[C"
+pub const up_key = "\x1b[A"
+pub const down_key = "\x1b[B"
 
 pub data Player { state: App, timing: Pace = Pace.new(), session: ui.Session, screen: Text = "" }
 
@@ -131,6 +134,14 @@ pub fn Player.places(self) -> List<Int> {
   }
 
   places
+}
+
+pub fn Player.is_in_notebook(self) -> Bool { @text(0).starts_with("Notebook") }
+
+// What's in this rival's column of the notebook, in a row of the screen.
+pub fn Player.notebook_line(self, who: Diner, row: Int) -> Text {
+  left = 27 * (Int(who) - 1)
+  @text(row, left, left + 26)
 }
 
 // What should be on the screen.

@@ -5,6 +5,8 @@ import ./app { App }
 import ./final_screen
 import ./game { Number }
 import ./help_screen
+import ./notebook { Cursor }
+import ./notebook_screen
 import ./pace { Pace }
 import ./paint
 import ./play_screen
@@ -36,6 +38,10 @@ pub fn show(edit state: App, edit timing: Pace) {
 
 fn draw(edit frame: Frame, state: App) {
   if state.is_help_open { return help_screen.draw(edit frame) }
+  if state.cursor is some(cursor) {
+    return notebook_screen.draw(edit frame, state.notebook, cursor)
+  }
+
   match state.phase {
     :ready | :gliding | :resting => play_screen.draw(edit frame, state)
     :table(number) => table_screen.draw(edit frame, state.game, number)
@@ -78,11 +84,24 @@ fn handle_keys(edit state: App, is_pressed: fn(Key, Str) -> Bool) {
 
   if state.is_paused {
     if is_pressed(:char('p'), "carry on") { state.is_paused = false }
+  } else if state.cursor is some(cursor) {
+    notebook_keys(edit state, cursor, is_pressed)
   } else {
     phase_keys(edit state, is_pressed)
+    if state.can_open_notebook() and is_pressed(:char('g'), "notebook") { state.open_notebook() }
   }
 
   if is_pressed(:char('?'), "help") { state.is_help_open = true }
+}
+
+// Keys that go together share one place in the list of keys, which wouldn't fit otherwise.
+fn notebook_keys(edit state: App, cursor: Cursor, is_pressed: fn(Key, Str) -> Bool) {
+  if is_pressed(:up, "down left right choose") { state.move_cursor(0, -1) }
+  if is_pressed(:down, "") { state.move_cursor(0, 1) }
+  if is_pressed(:left, "") { state.move_cursor(-1, 0) }
+  if is_pressed(:right, "") { state.move_cursor(1, 0) }
+  if state.notebook.can_step(cursor) and is_pressed(:char(' '), "change") { state.step_entry() }
+  if is_pressed(:enter, "or g back") or is_pressed(:char('g'), "") { state.close_notebook() }
 }
 
 fn phase_keys(edit state: App, is_pressed: fn(Key, Str) -> Bool) {
@@ -124,6 +143,6 @@ fn table_keys(edit state: App, number: Number, is_pressed: fn(Key, Str) -> Bool)
   }
 
   if is_pressed(:enter, next) { state.leave_table() }
-  if number > 0 and is_pressed(:left, "earlier table") { state.show_table(number - 1) }
-  if number < latest and is_pressed(:right, "later table") { state.show_table(number + 1) }
+  if number > 0 and is_pressed(:left, "earlier") { state.show_table(number - 1) }
+  if number < latest and is_pressed(:right, "later") { state.show_table(number + 1) }
 }

@@ -1,10 +1,12 @@
 // These tests are about the keys and the timers. Each screen has tests of its own as well.
 import ./diner { Diner }
 import ./pancake
-import ./player { Player, left_key, play_along, rest, right_key, shortest_stall, started, tick }
+import ./player {
+  Player, down_key, left_key, play_along, rest, right_key, shortest_stall, started, tick,
+}
 import ./round
 
-const all_keys: List<Text> = [" ", "\r", "s", "p", "n", "?", left_key, right_key]
+const all_keys: List<Text> = [" ", "\r", "s", "p", "n", "g", "?", left_key, right_key]
 
 test "the knife waits for Enter, and then keeps its pace whatever keys are pressed" {
   var player = Player.new(1)
@@ -225,7 +227,7 @@ test "q quits even if it's waiting at a tick" {
 test "no key but Space calls" {
   var player = started(1)
   player.wait_ticks(3)
-  player.press(each("\r", "s", "n", "x", "pp", "??", "?\r", left_key, right_key))
+  player.press(each("\r", "s", "n", "x", "g", "pp", "??", "?\r", left_key, right_key))
   player.wait_ticks(1)
   expect player.round().blade == 4 and player.round().pieces.is_empty()
 }
@@ -430,8 +432,8 @@ test "between pancakes, the arrows reach every finished table and no other, and 
 
 // The keys for a table, when `latest` is the last one that's finished.
 fn expected_table_keys(enter: Str, number: Int, latest: Int) -> Text {
-  earlier = if number > 0 { " left earlier table" } else { "" }
-  later = if number < latest { " right later table" } else { "" }
+  earlier = if number > 0 { " left earlier" } else { "" }
+  later = if number < latest { " right later" } else { "" }
   "enter {enter}{earlier}{later}"
 }
 
@@ -456,11 +458,20 @@ test "the list of keys says what you can do next, and the other keys do nothing"
       }
     }
 
-    expect player.text(23) == "{expected} ? help q quit"
-    for (name, key) in [("enter", "\r"), ("s", "s"), ("left", left_key), ("right", right_key)] {
+    has_last_knife_started = latest == 7 and plain.blade > 0
+    can_guess = scene is :ready | :table(_) and not has_last_knife_started
+    listed = if can_guess { "{expected} g notebook" } else { expected }
+    expect player.text(23) == "{listed} ? help q quit"
+    for (name, key) in [
+      ("enter", "\r"),
+      ("s", "s"),
+      ("g", "g"),
+      ("left", left_key),
+      ("right", right_key),
+    ] {
       var trial = copy player
       trial.press(key)
-      expect (trial.screen != player.screen) == expected.words().has(name)
+      expect (trial.screen != player.screen) == listed.words().has(name)
     }
   })
 }
@@ -630,28 +641,27 @@ test "no mix of keys, waits and resizes breaks the game" (
   steps: List<u8>,
   has_stalls: Bool,
 ) {
-  keys = ["\r", "\r", "\r", " ", " ", "s", "pp", "p", "??", "?", "n", left_key, right_key]
+  game_keys = ["\r", "\r", "\r", " ", " ", "s", "pp", "p", "??", "?", "n", left_key, right_key]
+  keys = game_keys[..] + ["g", "g ", down_key]
   var player = Player.new(seed)
   tastes = Diner.all.map(who => player.state.game.taste_of(who))
   for step in steps.first_items(60) {
-    match step % 17 {
-      13 | 16 => player.wait_ticks(step / 32)
-      14 => {
+    match step % 20 {
+      16 | 19 => player.wait_ticks(step / 32)
+      17 => {
         // A key and a timer arrive together, on time or after a stall.
         due = player.session.next_timeout() else 0ms
-        player.press_during_stall(
-          keys[step / 17 % keys.size],
-          if has_stalls { due + rest } else { due },
-        )
+        player.press_during_stall(keys[step / 16], if has_stalls { due + rest } else { due })
       }
-      15 => player.session.resize(
+      18 => player.session.resize(
         if step < 200 { (80 + step / 16, 24) } else { (Int(step) - 200, 3) }
       )
-      else => player.press(keys[step % 17])
+      else => player.press(keys[step % 20])
     }
 
     expect Diner.all.map(who => player.state.game.taste_of(who)) == tastes
     expect player.state.phase != :final or player.round().is_over()
+    expect player.state.cursor is none or player.state.phase is :ready | :table(_)
     if player.state.phase is :table(number) {
       expect player.state.game.servings[number].round.is_over()
       expect player.round().is_over() or player.round().blade == 0

@@ -1,0 +1,34 @@
+// The player's guesses about all three rivals.
+import ./diner { Diner }
+import ./guess { Entry, Guess }
+
+pub const rivals = [Diner.mabel, :otto, :pip]
+
+pub type Notebook { guesses: [Guess; 3] }
+
+// The entry that's chosen. `seat` is a position in `rivals`.
+pub data Cursor { seat: Seat = 0, entry: Entry = :loves }
+
+pub type Seat = Int where 0 <= it < 3
+
+pub fn Notebook.new() -> Notebook { Notebook { guesses: [Guess {}; 3] } }
+
+pub fn Notebook.about(self, who: Diner) -> Guess {
+  require who != :you
+
+  @guesses[Int(who) - 1]
+}
+
+pub fn Notebook.can_step(self, cursor: Cursor) -> Bool {
+  @guesses[cursor.seat].can_step(cursor.entry)
+}
+
+pub fn Notebook.step(edit self, cursor: Cursor) { @guesses[cursor.seat].step(cursor.entry) }
+
+// Rivals go across the page and entries go down it. The cursor goes round at each edge.
+pub fn Cursor.moved(self, across: Int, down: Int) -> Cursor {
+  Cursor {
+    seat: (@seat + across).floor_mod(rivals.size),
+    entry: Entry.all[(Int(@entry) + down).floor_mod(Entry.all.size)],
+  }
+}
