@@ -1,8 +1,10 @@
 // The row of diners below the pancake: the player's tastes, and each rival's fidgeting and past
-// choices.
-import extra/tui { Frame, Style }
+// choices, with the player's guess about them.
+import extra/tui { Frame, Run, Style }
 import ./diner { Diner }
 import ./game { Game, Serving }
+import ./guess { Guess }
+import ./notebook { Notebook }
 import ./paint { faint, run }
 import ./plate
 import ./rival { Rival }
@@ -48,7 +50,7 @@ table hair(who: Diner) -> Str {
   :pip           => "  \\|/  "
 }
 
-pub fn draw(edit frame: Frame, current: Game) {
+pub fn draw(edit frame: Frame, current: Game, book: Notebook) {
   draw_heading(edit frame, 1, your_width, current, :you)
   taste = current.your_taste
   frame.put(1, top + 1, "Your tastes", faint)
@@ -61,6 +63,7 @@ pub fn draw(edit frame: Frame, current: Game) {
     left = 2 + your_width + gap + at * (rival_width + gap)
     draw_heading(edit frame, left, rival_width, current, rival.who)
     draw_portrait(edit frame, left, rival, current.serving())
+    frame.put_row(left + 8, top + 3, guess_line(book.about(rival.who)))
     draw_choices(edit frame, left, current, rival.who)
   }
 }
@@ -102,6 +105,17 @@ fn pose_of(rival: Rival, serving: Serving) -> Pose {
   } else {
     eating
   }
+}
+
+// Loves, likes and margin, as in "● > ■ +15%".
+pub fn guess_line(guessed: Guess) -> List<Run> {
+  blank = run("?", faint)
+  [
+    guessed.loves.map(topping => plate.swatch(topping)) else blank,
+    run(" > ", faint),
+    guessed.likes.map(topping => plate.swatch(topping)) else blank,
+    guessed.hunger.map(hunger => run(" +{hunger - 100}%")) else run(" +?%", faint),
+  ]
 }
 
 // The diner's latest pieces, newest first: the pancake's number, the toppings, and how many columns

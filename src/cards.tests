@@ -11,7 +11,7 @@ fn Player.card_line(self, who: Diner, line: Int) -> Text {
 
 fn for_each_play_screen(seed: Size, check: fn(Player, Model)) {
   play_along(seed, (scene, player, plain) => {
-    if scene is not :table(_) | :final { check(player, plain) }
+    if scene is not :table(_) | :notebook | :final { check(player, plain) }
   })
 }
 
@@ -33,6 +33,16 @@ test "your card shows your own tastes" {
       "· plain 1",
       "{legend(ranking[2])} 0",
     ]
+  })
+}
+
+test "a rival's card shows your guess about them, clear of their hands" {
+  for_each_play_screen(each(0..3), (player, plain) => {
+    for who in Diner.all[1..] {
+      left = edges[Int(who)]
+      expect player.text(19, left, left + 7) != "" and player.text(19, left + 7, left + 8) == ""
+      expect player.text(19, left + 8, left + 21) == plain.notes[Int(who)].summary()
+    }
   })
 }
 

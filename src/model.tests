@@ -14,6 +14,17 @@ pub data Model {
   // The pieces of each pancake that has been served.
   shared: List<List<Piece>> = [[]],
   blade: Int = 0,
+  // What the player has written about each diner, by seat. The player's own isn't used.
+  notes: [Note; 4] = [Note {}; 4],
+}
+
+pub data Note { loves: Cell? = none, likes: Cell? = none, margin: Int? = none }
+
+// As a card writes it.
+pub fn Note.summary(self) -> Text {
+  loves = @loves.map(cell => mark(cell)) else "?"
+  likes = @likes.map(cell => mark(cell)) else "?"
+  "{loves} > {likes} +{@margin.map(margin => "{margin}") else "?"}%"
 }
 
 pub table mark(cell: Cell) -> Str {
@@ -52,6 +63,11 @@ pub fn Model.ranking(self, who: Diner) -> List<Cell> {
   taste = @tastes[Int(who)]
   best: List<Cell> = [taste.loves, taste.likes]
   best + [Cell.berry, :butter, :burnt].filter(topping => not best.has(topping))
+}
+
+// The right guess about this rival.
+pub fn Model.truth(self, who: Diner) -> Note {
+  Note { loves: @ranking(who)[0], likes: @ranking(who)[1], margin: @margins[Int(who)] }
 }
 
 pub fn Model.count(self, number: Int, from: Int, to: Int, kind: Cell) -> Int {

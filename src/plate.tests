@@ -7,7 +7,7 @@ import ./player { Player, play_along, started }
 fn for_each_picture(seed: Size, check: fn(Player, Model, Int)) {
   play_along(seed, (scene, player, plain) => {
     match scene {
-      :final => {}
+      :notebook | :final => {}
       :table(number) => check(player, plain, number)
       else => check(player, plain, plain.number())
     }

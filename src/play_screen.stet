@@ -26,7 +26,7 @@ pub fn draw(edit frame: Frame, state: App) {
   }
 
   paint.put_centered(edit frame, message_row, message(state))
-  cards.draw(edit frame, state.game)
+  cards.draw(edit frame, state.game, state.notebook)
 }
 
 // What the piece behind the blade is worth to the player.

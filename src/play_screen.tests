@@ -37,7 +37,7 @@ fn expected_message(scene: Scene, plain: Model) -> Text? {
     :gliding => expected_offer(plain)
     :called => "WHEN!"
     :cut => expected_cut(plain)
-    :table(_) | :final => none
+    :table(_) | :notebook | :final => none
   }
 }
 

@@ -3,7 +3,7 @@ import extra/term_ui as ui
 import extra/tui { Frame }
 import ./app { App, Phase }
 import ./diner { Diner }
-import ./model { Model, Plan }
+import ./model { Model, Note, Plan }
 import ./pace { Pace }
 import ./pancake { Cell }
 import ./round { Piece, Round }
@@ -144,14 +144,38 @@ pub fn Player.notebook_line(self, who: Diner, row: Int) -> Text {
   @text(row, left, left + 26)
 }
 
+// Opens the notebook, changes this rival's entries to these, and goes back.
+pub fn Player.write(edit self, who: Diner, note: Note) {
+  @press("g{right_key.repeat(Int(who) - 1)}")
+  values = [
+    note.loves.map(cell => model.legend(cell)),
+    note.likes.map(cell => model.legend(cell)),
+    note.margin.map(margin => "+{margin}%"),
+  ]
+
+  for at, value in values {
+    var presses = 0
+    while not @notebook_line(who, 3 + at).ends_with(value else "?") {
+      if presses == 3 { panic("the entry doesn't offer that") }
+      @press(" ")
+      presses += 1
+    }
+
+    @press(down_key)
+  }
+
+  @press("\r")
+}
+
 // What should be on the screen.
-pub type Scene = ready | gliding | called | cut | table(Int) | final
+pub type Scene = ready | gliding | called | cut | table(Int) | notebook | final
 
 // There's an odd number of these, so that each meets every place in the order of priority.
 const plans: [Plan; 5] = [:wait_for(1), :tie, :wait_for(9), :keep_quiet, :wait_for(14)]
 
 // Plays a whole game by the keys, beside the plain model, and passes every screen to `check`. It
-// looks back through the tables before each pancake, and after the final scores.
+// looks back through the tables before each pancake, and after the final scores. It also changes
+// its guesses before each pancake.
 pub fn play_along(seed: Size, check: fn(Scene, Player, Model)) {
   var player = Player.new(seed), plain = Model.new(player.state.game)
   for number in 0..8 {
@@ -161,6 +185,7 @@ pub fn play_along(seed: Size, check: fn(Scene, Player, Model)) {
       player.press("\r")
     }
 
+    change_guesses(edit player, edit plain, seed + number, check)
     check(:ready, player, plain)
     player.press("\r")
     share_pancake(edit player, edit plain, plans[(seed + number) % plans.size], check)
@@ -170,6 +195,38 @@ pub fn play_along(seed: Size, check: fn(Scene, Player, Model)) {
 
   check(:final, player, plain)
   look_back(edit player, plain, 8, check)
+}
+
+// Each rival in turn gets guesses that are right, partly blank, wrong and blank.
+fn change_guesses(
+  edit player: Player,
+  edit plain: Model,
+  turn: Int,
+  check: fn(Scene, Player, Model),
+) {
+  for who in Diner.all[1..] {
+    truth = plain.truth(who)
+    loathes = plain.ranking(who)[2]
+    notes = [
+      truth,
+      Note { loves: truth.loves },
+      Note { loves: loathes, likes: truth.likes, margin: 25 },
+      Note { ..truth, likes: none },
+      Note { margin: 15 },
+      Note { ..truth, margin: none },
+      Note { loves: truth.likes, likes: loathes },
+      Note { ..truth, likes: loathes },
+      Note {},
+    ]
+
+    note = notes[(turn + 2 * Int(who)) % notes.size]
+    player.write(who, note)
+    plain.notes[Int(who)] = note
+  }
+
+  player.press("g")
+  check(:notebook, player, plain)
+  player.press("g")
 }
 
 fn look_back(edit player: Player, plain: Model, finished: Int, check: fn(Scene, Player, Model)) {

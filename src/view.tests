@@ -439,6 +439,7 @@ fn expected_table_keys(enter: Str, number: Int, latest: Int) -> Text {
 
 test "the list of keys says what you can do next, and the other keys do nothing" {
   play_along(1, (scene, player, plain) => {
+    if scene == :notebook { return }  // Its list is tested with its screen.
     latest = plain.number()
     expected = match scene {
       :ready =>
