@@ -1,7 +1,9 @@
 // What the player has guessed about one rival.
+import ./diner { Diner }
 import ./game
-import ./pancake { Cell }
-import ./rival { Hunger }
+import ./pancake { Cell, Pancake, Position }
+import ./rival { Hunger, Rival }
+import ./taste { Taste }
 
 pub table Entry | title: Str {
   loves         | "Loves"
@@ -32,4 +34,26 @@ pub fn Guess.step(edit self, entry: Entry) {
 fn next_choice<T: Equal + Copy>(choices: [T], chosen: T?) -> T? {
   at = choices.find_where(choice => choice == chosen) else return choices.first()
   choices.get(at + 1)
+}
+
+// Where the smallest piece that this rival would call for ends, if the guess is right. A blank
+// likes or margin could be anything, so this is the earliest call that fits. With loves blank,
+// there's none.
+pub fn Guess.earliest_call(
+  self,
+  who: Diner,
+  cake: Pancake,
+  from: Position,
+  diners: Int,
+) -> Position? {
+  loves = try @loves
+
+  // The least hungry rival calls first, and they're listed from the least.
+  hunger = @hunger else game.hungers[0]
+  pancake.toppings
+    .filter(likes => likes != loves and (@likes is none or likes == @likes))
+    .map(
+      likes => Rival { who, taste: Taste { loves, likes }, hunger }.first_call(cake, from, diners)
+    )
+    .min()
 }

@@ -45,3 +45,25 @@ test "changing loves blanks likes and keeps the margin" {
 test "likes can't be guessed while loves is blank" {
   expect Entry.all.filter(entry => Guess {}.can_step(entry)) == [:loves, :margin]
 }
+
+// One cell high: 10 of butter, 10 burnt, 10 berries and 30 plain.
+fn strip() -> Pancake {
+  kinds = [Cell.butter, :burnt, :berry, :plain, :plain, :plain]
+  Pancake { columns: List.filled_by(60, x => List.filled(1, kinds[x / 10])) }
+}
+
+fn call_on_strip(guess: Guess, from: Position) -> Position? {
+  guess.earliest_call(:otto, strip(), from, 4)
+}
+
+test call_on_strip {
+  Guess { loves: :burnt, likes: :berry, hunger: 125 }, 0  => 16
+  Guess { loves: :burnt, likes: :berry }, 0               => 15
+  Guess { loves: :burnt, likes: :butter, hunger: 125 }, 0 => 12
+  Guess { loves: :burnt, hunger: 125 }, 0                 => 12
+  Guess { loves: :burnt }, 0                              => 11
+  Guess { loves: :butter, likes: :berry }, 10             => 26
+  Guess { loves: :butter }, 10                            => 16
+  Guess { loves: :butter }, 59                            => 60
+  Guess { hunger: 105 }, 0                                => none
+}

@@ -1,6 +1,6 @@
 // When a computer diner calls. A Rival holds only their own tastes, and a Round holds nobody's.
 import ./diner { Diner }
-import ./pancake { Pancake }
+import ./pancake { Pancake, Position, width }
 import ./round { Round }
 import ./taste { Taste }
 
@@ -42,8 +42,26 @@ pub fn Rival.is_calling(self, cake: Pancake, round: Round) -> Bool {
 pub fn Rival.temptation(self, cake: Pancake, round: Round) -> Int {
   offered = @taste.worth(cake.columns[round.last_cut..round.blade])
   remaining = @taste.worth(cake.columns[round.last_cut..])
+  @temptation_of(offered, remaining, round.waiting.size)
+}
 
+fn Rival.temptation_of(self, offered: Int, remaining: Int, diners: Int) -> Int {
   // If nothing that remains is worth having, there's nothing to wait for.
   if remaining == 0 { return 100 }
-  100 * 100 * offered * round.waiting.size / (remaining * @hunger)
+  100 * 100 * offered * diners / (remaining * @hunger)
+}
+
+// Where the smallest piece that this rival would call for ends, if it starts at `from` and this
+// many diners are left.
+pub fn Rival.first_call(self, cake: Pancake, from: Position, diners: Int) -> Position {
+  require from < width and 2 <= diners <= 4
+
+  remaining = @taste.worth(cake.columns[from..])
+  var offered = 0
+  for to in from + 1..width {
+    offered += @taste.worth(cake.columns[to - 1..to])
+    if @temptation_of(offered, remaining, diners) >= 100 { return to }
+  }
+
+  width
 }

@@ -51,3 +51,16 @@ test "a rival who has a piece doesn't call again" {
     round.tick([])
   }
 }
+
+test "where a rival will call can be worked out beforehand" (
+  kinds: [Cell; 6],
+  taste: Taste,
+  hunger: Hunger,
+) {
+  rival = Rival { ..otto, taste, hunger }
+  cake = striped(kinds)
+  for round in [Round.new(0), after_cut(10, :you), after_cut(45, :you), after_cut(59, :you)] {
+    expect rival.first_call(cake, round.last_cut, round.waiting.size)
+      == call_position(rival, cake, round)
+  }
+}
