@@ -89,9 +89,12 @@ pub fn Model.toppings(self, number: Int, piece: Piece) -> Text {
 }
 
 fn Model.worth(self, who: Diner, number: Int, from: Int, to: Int) -> Int {
-  ranking = @ranking(who)
-  8 * @count(number, from, to, ranking[0])
-    + 3 * @count(number, from, to, ranking[1])
+  @worth_by(@tastes[Int(who)], number, from, to)
+}
+
+fn Model.worth_by(self, taste: Taste, number: Int, from: Int, to: Int) -> Int {
+  8 * @count(number, from, to, taste.loves)
+    + 3 * @count(number, from, to, taste.likes)
     + @count(number, from, to, :plain)
 }
 
@@ -125,6 +128,43 @@ pub fn Model.is_ready(self, who: Diner) -> Bool {
   offered = @worth(who, @number(), @last_cut(), @blade)
   remaining = @worth(who, @number(), @last_cut(), 60)
   100 * offered * @waiting().size >= (100 + @margins[Int(who)]) * remaining
+}
+
+// Every taste and margin that this note allows. It allows none until it says what's loved.
+fn Note.possibilities(self) -> List<(Taste, Int)> {
+  loves = @loves else return []
+  var found = List<(Taste, Int)>()
+  for likes in [Cell.berry, :butter, :burnt] {
+    for margin in [5, 15, 25] {
+      if likes != loves and (@likes else likes) == likes and (@margin else margin) == margin {
+        found.push((Taste { loves, likes }, margin))
+      }
+    }
+  }
+
+  found
+}
+
+// How wide the smallest piece is that this rival might call for, going by the player's note.
+pub fn Model.guessed_width(self, who: Diner, number: Int, from: Int, diners: Int) -> Int? {
+  var widths = List<Int>()
+  for (taste, margin) in @notes[Int(who)].possibilities() {
+    remaining = @worth_by(taste, number, from, 60)
+    for to in from + 1..=60 {
+      if 100 * @worth_by(taste, number, from, to) * diners >= (100 + margin) * remaining {
+        widths.push(to - from)
+        break
+      }
+    }
+  }
+
+  widths.min()
+}
+
+// The column of this diner's mark, counting from 1, even if another mark hides it.
+pub fn Model.marked_column(self, who: Diner) -> Int? {
+  if not @waiting().has(who) { return none }
+  @last_cut() + try @guessed_width(who, @number(), @last_cut(), @waiting().size)
 }
 
 pub fn Model.tick(edit self, are_you_calling: Bool) {

@@ -1,6 +1,9 @@
-// The player's guesses about all three rivals.
+// The player's guesses about all three rivals, and what they mean on a pancake. Nothing here is
+// given a Game or a Rival, so it can't give away anyone's real tastes.
 import ./diner { Diner }
+import ./game { Serving }
 import ./guess { Entry, Guess }
+import ./pancake { Position, width }
 
 pub const rivals = [Diner.mabel, :otto, :pip]
 
@@ -24,6 +27,14 @@ pub fn Notebook.can_step(self, cursor: Cursor) -> Bool {
 }
 
 pub fn Notebook.step(edit self, cursor: Cursor) { @guesses[cursor.seat].step(cursor.entry) }
+
+// Where the blade will be when this diner calls, if the player's guess is right. Their mark is
+// above the column just before that.
+pub fn Notebook.mark(self, who: Diner, serving: Serving) -> Position? {
+  round = serving.round
+  if who == :you or not round.waiting.has(who) or round.last_cut == width { return none }
+  @about(who).earliest_call(who, serving.cake, round.last_cut, round.waiting.size)
+}
 
 // Rivals go across the page and entries go down it. The cursor goes round at each edge.
 pub fn Cursor.moved(self, across: Int, down: Int) -> Cursor {

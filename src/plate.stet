@@ -91,9 +91,11 @@ pub fn draw_label(edit frame: Frame, round: Round, from: Int, to: Int, label: Ru
 
 // Marks the columns of a piece that might have been cut.
 pub fn mark_above(edit frame: Frame, round: Round, piece: Piece) {
-  for x in piece.from..piece.to {
-    frame.put(screen_column(round, x), top - 1, "▾", paint.faint)
-  }
+  for x in piece.from..piece.to { put_above(edit frame, round, x, paint.run("▾", paint.faint)) }
+}
+
+pub fn put_above(edit frame: Frame, round: Round, x: Int, label: Run) {
+  frame.put(screen_column(round, x), top - 1, label.text, label.style)
 }
 
 // What's behind the blade or a cut slides to the left, so that the knife never hides a cell.

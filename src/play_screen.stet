@@ -2,7 +2,8 @@
 import extra/tui { Frame, Run }
 import ./app { App }
 import ./cards
-import ./game { Game }
+import ./game { Game, Serving }
+import ./notebook { Notebook }
 import ./paint { faint, run, strong }
 import ./pancake { width }
 import ./plate
@@ -20,6 +21,7 @@ pub fn draw(edit frame: Frame, state: App) {
   }
 
   plate.draw(edit frame, serving)
+  draw_marks(edit frame, state.notebook, serving)
   if state.are_you_in() {
     label = run("{offered_points(state.game)}", strong)
     plate.draw_label(edit frame, round, round.last_cut, round.blade, label)
@@ -27,6 +29,15 @@ pub fn draw(edit frame: Frame, state: App) {
 
   paint.put_centered(edit frame, message_row, message(state))
   cards.draw(edit frame, state.game, state.notebook)
+}
+
+// Where marks share a column, the rival who's first in the order for ties is drawn last, on top.
+fn draw_marks(edit frame: Frame, book: Notebook, serving: Serving) {
+  for _, who in reverse serving.round.waiting {
+    blade = book.mark(who, serving) else continue
+    initial = run(who.title.first_bytes(1), paint.diner_style(who))
+    plate.put_above(edit frame, serving.round, blade - 1, initial)
+  }
 }
 
 // What the piece behind the blade is worth to the player.

@@ -136,6 +136,19 @@ pub fn Player.places(self) -> List<Int> {
   places
 }
 
+// The letters above the pancake, each with its column counting from 1, as in "O17 M23".
+pub fn Player.marks(self) -> Text {
+  places = @places()
+  var marks = List<Text>()
+  for place, char in @screen.lines()[1].char_list() {
+    if char is 'A'..='Z' {
+      marks.push("{char}{(places.find(place) else panic("a mark isn't above a column")) + 1}")
+    }
+  }
+
+  marks.join(" ")
+}
+
 pub fn Player.is_in_notebook(self) -> Bool { @text(0).starts_with("Notebook") }
 
 // What's in this rival's column of the notebook, in a row of the screen.
@@ -165,6 +178,11 @@ pub fn Player.write(edit self, who: Diner, note: Note) {
   }
 
   @press("\r")
+}
+
+pub fn Player.write_truth(edit self) {
+  plain = Model.new(@state.game)
+  for who in Diner.all[1..] { @write(who, plain.truth(who)) }
 }
 
 // What should be on the screen.
