@@ -6,8 +6,10 @@ import ./game { Game, Serving }
 import ./guess { Guess }
 import ./notebook { Notebook }
 import ./paint { faint, run }
+import ./pancake { Pancake }
 import ./plate
 import ./rival { Rival }
+import ./round { Piece }
 import ./tells { Mood }
 
 const top = 16
@@ -118,18 +120,20 @@ pub fn guess_line(guessed: Guess) -> List<Run> {
   ]
 }
 
-// The diner's latest pieces, newest first: the pancake's number, the toppings, and how many columns
-// the diner waited for. Leftovers weren't a choice, so they say so.
+// The diner's latest pieces, newest first.
 fn draw_choices(edit frame: Frame, left: Int, current: Game, who: Diner) {
   var shown = 0
   for number, serving in reverse current.servings {
     if shown == choices_shown { return }
     piece = serving.round.piece_of(who) else continue
-    size = if piece.callers.is_empty() { " rest" } else { " ↔{piece.to - piece.from}" }
-    line = [run("#{number + 1} ", faint)]
-      + plate.topping_counts(serving.cake, piece)
-      + [run(size, faint)]
-    frame.put_row(left, top + 4 + shown, line)
+    frame.put_row(left, top + 4 + shown, choice_line(number, serving.cake, piece))
     shown += 1
   }
+}
+
+// The pancake's number, the toppings, and how many columns the diner waited for. Leftovers weren't
+// a choice, so they say so.
+pub fn choice_line(number: Int, cake: Pancake, piece: Piece) -> List<Run> {
+  size = if piece.callers.is_empty() { " rest" } else { " ↔{piece.to - piece.from}" }
+  [run("#{number + 1} ", faint)] + plate.topping_counts(cake, piece) + [run(size, faint)]
 }

@@ -36,6 +36,16 @@ pub fn Notebook.mark(self, who: Diner, serving: Serving) -> Position? {
   @about(who).earliest_call(who, serving.cake, round.last_cut, round.waiting.size)
 }
 
+// How wide the piece at this place on the pancake would have been marked, by the present guess
+// about its owner. One that ends at the far rim says nothing about when they'd call.
+pub fn Notebook.marked_width(self, serving: Serving, place: Size) -> Int? {
+  piece = serving.round.pieces[place]
+  if piece.to == width { return none }
+  diners = Diner.all.size - place
+  (try @about(piece.owner).earliest_call(piece.owner, serving.cake, piece.from, diners))
+    - piece.from
+}
+
 // Rivals go across the page and entries go down it. The cursor goes round at each edge.
 pub fn Cursor.moved(self, across: Int, down: Int) -> Cursor {
   Cursor {

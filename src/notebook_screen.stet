@@ -1,6 +1,9 @@
-// The screen on which the player writes down their guesses. It isn't given the Game, so that it
-// can't give away anyone's real tastes.
+// The screen on which the player writes down their guesses and checks them. It isn't given the
+// Game, so that it can't give away anyone's real tastes.
 import extra/tui { Frame, Run, Style }
+import ./cards
+import ./diner { Diner }
+import ./game { Serving }
 import ./guess { Entry, Guess }
 import ./notebook { Cursor, Notebook }
 import ./paint { faint, run, strong }
@@ -9,8 +12,16 @@ import ./plate
 const column_width = 24
 const gap = 3
 const heading_row = 2
+const checks_row = 7
+const width_column = 19
+const count_row = checks_row + game.pancake_count + 1
 
-pub fn draw(edit frame: Frame, book: Notebook, cursor: Cursor) {
+const explanation = """
+  Beside each piece is the width that your guess would have marked. A piece that
+  ends at the far rim isn't counted. A wrong guess can match too.
+  """
+
+pub fn draw(edit frame: Frame, book: Notebook, cursor: Cursor, servings: [Serving]) {
   frame.put(1, 0, "Notebook", strong)
   paint.put_right(edit frame, paint.columns - 1, 0, [run("Guess your rivals' tastes", faint)])
   for seat, who in notebook.rivals {
@@ -22,7 +33,11 @@ pub fn draw(edit frame: Frame, book: Notebook, cursor: Cursor) {
       line = [entry_title(entry, is_chosen), run(" ")] + entry_value(book.about(who), entry)
       frame.put_row(left, heading_row + 1 + at, line)
     }
+
+    draw_checks(edit frame, left, book, who, servings)
   }
+
+  for at, line in explanation.lines() { frame.put(1, count_row + 3 + at, line, faint) }
 }
 
 fn entry_title(entry: Entry, is_chosen: Bool) -> Run {
@@ -37,4 +52,32 @@ fn entry_value(guessed: Guess, entry: Entry) -> List<Run> {
   }
 
   value else [run("?", faint)]
+}
+
+// This rival's pieces of the finished pancakes, newest first, and how many the guess accounts for.
+fn draw_checks(edit frame: Frame, left: Int, book: Notebook, who: Diner, servings: [Serving]) {
+  frame.put(left, checks_row, "Pieces taken", faint)
+  frame.put(left + width_column, checks_row, "Guess", faint)
+  var row = checks_row, counted = 0, matching = 0
+  for number, serving in reverse servings {
+    if not serving.round.is_over() { continue }
+    place = serving.round.pieces.find_where(piece => piece.owner == who)
+      else panic("every diner gets a piece")
+    piece = serving.round.pieces[place]
+    row += 1
+    frame.put_row(left, row, cards.choice_line(number, serving.cake, piece))
+
+    width = book.marked_width(serving, place) else continue
+    is_match = width == piece.to - piece.from
+    frame.put(left + width_column, row, "↔{width}", paint.usual)
+    counted += 1
+    if is_match {
+      frame.put(left + column_width - 1, row, "✓", strong)
+      matching += 1
+    }
+  }
+
+  if counted > 0 {
+    frame.put(left, count_row, "{matching} of {counted} match", strong)
+  }
 }

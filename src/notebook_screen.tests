@@ -1,6 +1,6 @@
 // These tests are about the notebook's keys, and what it shows.
-import ./diner { Diner }
-import ./player { Player, down_key, left_key, right_key, started, up_key }
+import ./model { Model }
+import ./player { Player, down_key, left_key, play_along, right_key, started, up_key }
 
 // This rival's three entries, with a > before the one that's chosen.
 fn Player.entries(self, who: Diner) -> List<Text> {
@@ -114,4 +114,97 @@ test "g works until the last pancake's knife has started" {
     player.press(keys)
     expect player.ignores_g()
   }
+}
+
+// The rows for this rival's pieces that have anything in them.
+fn Player.checks(self, who: Diner) -> List<Text> {
+  List.filled_by(8, at => @notebook_line(who, 8 + at)).filter(line => line != "")
+}
+
+// Those rows from each piece's size on.
+fn Player.widths(self, who: Diner) -> List<Text> {
+  @checks(who).map(line => line.words().list()[4..].join(" "))
+}
+
+fn Player.match_count(self, who: Diner) -> Text { @notebook_line(who, 16) }
+
+fn expected_checks(plain: Model, who: Diner) -> List<Text> {
+  var lines = List<Text>()
+  for number, pieces in plain.shared {
+    for place, piece in pieces {
+      if piece.owner != who { continue }
+      size = if place == 3 { "rest" } else { "↔{piece.to - piece.from}" }
+      var line = "#{number + 1} {plain.toppings(number, piece)} {size}"
+      if piece.to < 60 and plain.guessed_width(who, number, piece.from, 4 - place) is some(width) {
+        line.add(" ↔{width}{if piece.from + width == piece.to { " ✓" } else { "" }}")
+      }
+
+      lines.push(line)
+    }
+  }
+
+  lines.reversed()
+}
+
+test "the notebook lists every piece, with just the widths and counts that your guesses give" {
+  play_along(each(0..5), (scene, player, plain) => {
+    if scene != :notebook { return }
+    for who in Diner.all[1..] {
+      expected = expected_checks(plain, who)
+      counted = expected.count(line => line.count("↔") == 2)
+      matching = expected.count(line => line.ends_with("✓"))
+      expect player.checks(who) == expected and expected.size == plain.number()
+      expect player.match_count(who)
+        == if counted > 0 { "{matching} of {counted} match" } else { "" }
+
+      // A right guess accounts for every piece.
+      expect plain.notes[Int(who)] != plain.truth(who) or matching == counted
+    }
+  })
+}
+
+test "the widths and the count change as you edit, and a wrong guess may match too" {
+  var player = Player.new(1)
+  for _ in 0..2 { player.sit_out_pancake() }
+  player.press("\r")
+  player.wait_for_end()
+  player.press("g{right_key}")
+  expect player.widths(:otto) == ["↔11", "↔15", "↔17"] and player.match_count(:otto) == ""
+
+  // Loves berries.
+  player.press(" ")
+  expect player.widths(:otto) == ["↔11 ↔10", "↔15 ↔13", "↔17 ↔15"]
+  expect player.match_count(:otto) == "0 of 3 match"
+
+  // Likes burnt, and +15%.
+  player.press("{down_key}  {down_key}  ")
+  expect player.widths(:otto) == ["↔11 ↔11 ✓", "↔15 ↔14", "↔17 ↔16"]
+  expect player.match_count(:otto) == "1 of 3 match"
+
+  for (keys, likes) in [(Text(" "), "burnt"), ("{up_key}  ", "butter")] {
+    player.press(keys)
+    expect player.entries(:otto)[1].ends_with(likes) and player.entries(:otto)[2].ends_with("+25%")
+    expect player.widths(:otto) == ["↔11 ↔11 ✓", "↔15 ↔15 ✓", "↔17 ↔17 ✓"]
+    expect player.match_count(:otto) == "3 of 3 match"
+  }
+}
+
+test "a piece that ends at the far rim has no width beside it, and isn't counted" {
+  var player = Player.new(1)
+  player.write_truth()
+  player.press("\r")
+  player.wait_ticks(3)
+  player.press(" ")
+  player.wait_for_end()
+  player.press("g")
+  expect player.widths(:otto) == ["rest"] and player.match_count(:otto) == ""
+
+  player.press("\r\r")
+  for _ in 0..2 { player.sit_out_pancake() }
+
+  // It lists every finished pancake, even from an earlier table.
+  player.press("{left_key.repeat(each(0, 3))}g")
+  expect player.widths(:otto)[2] == "rest" and player.match_count(:otto) == "2 of 2 match"
+  expect player.widths(:mabel) == ["↔20 ↔20 ✓", "↔15 ↔15 ✓", "↔22 ↔22 ✓"]
+  expect player.match_count(:mabel) == "3 of 3 match"
 }
