@@ -1,14 +1,20 @@
-// The screen at the end of a game: who won, and what everyone's tastes were.
+// The screen at the end of a game: who won, what everyone's tastes were, and what the player
+// guessed.
 import extra/tui { Frame, Run }
+import ./cards
 import ./diner { Diner }
 import ./game { Game }
+import ./guess { Entry }
+import ./notebook { Notebook }
 import ./paint { faint, run, strong }
 import ./plate
 
 const scores_row = 5
 const tastes_row = 13
+const guess_column = 70
+const tally_row = 19
 
-pub fn draw(edit frame: Frame, current: Game) {
+pub fn draw(edit frame: Frame, current: Game, book: Notebook) {
   paint.put_centered(edit frame, 2, verdict(current.leaders()))
 
   frame.put(12, scores_row, "Pancake", faint)
@@ -18,10 +24,15 @@ pub fn draw(edit frame: Frame, current: Game) {
 
   paint.put_right(edit frame, 68, scores_row, [run("Score", faint)])
   frame.put(22, tastes_row, "Loves       Likes       Loathes     Waits for", faint)
+  frame.put(guess_column, tastes_row, "Your guess", faint)
   for place, who in Diner.all.sorted_by(each => -current.score(each)) {
     draw_scores(edit frame, scores_row + 1 + place, current, who)
-    draw_tastes(edit frame, tastes_row + 1 + place, current, who)
+    draw_tastes(edit frame, tastes_row + 1 + place, current, book, who)
   }
+
+  right = current.rivals.sum(rival => book.about(rival.who).right_entries(rival))
+  tally = "You guessed {right} of {current.rivals.size * Entry.all.size}"
+  paint.put_centered(edit frame, tally_row, [run(tally, strong)])
 }
 
 fn verdict(leaders: [Diner]) -> List<Run> {
@@ -47,7 +58,7 @@ fn draw_scores(edit frame: Frame, row: Int, current: Game, who: Diner) {
   paint.put_right(edit frame, 68, row, [run("{current.score(who)}", strong)])
 }
 
-fn draw_tastes(edit frame: Frame, row: Int, current: Game, who: Diner) {
+fn draw_tastes(edit frame: Frame, row: Int, current: Game, book: Notebook, who: Diner) {
   frame.put_row(12, row, [paint.name(who)])
   taste = current.taste_of(who)
   for at, cell in [taste.loves, taste.likes, taste.loathes()] {
@@ -56,6 +67,7 @@ fn draw_tastes(edit frame: Frame, row: Int, current: Game, who: Diner) {
 
   if current.rivals.first_where(rival => rival.who == who) is some(rival) {
     frame.put(58, row, "share +{rival.hunger - 100}%", paint.usual)
+    frame.put_row(guess_column, row, cards.guess_line(book.about(who)))
   }
 }
 

@@ -1,6 +1,6 @@
 // These tests read the end of whole games, and compare it with the plain model.
-import ./model { Model, legend }
-import ./player { play_along }
+import ./model { Model, Note, legend }
+import ./player { Player, play_along }
 
 // From the highest score down. Equal scores go by seat.
 fn standings(plain: Model) -> List<Diner> { Diner.all.sorted_by(who => -plain.score(who)) }
@@ -46,4 +46,39 @@ test "everyone's tastes and margins are revealed under the right headings" {
       }
     }
   })
+}
+
+test "your guesses are beside the truth, with how many entries were right" {
+  play_along(each(0..5), (scene, player, plain) => {
+    if scene != :final { return }
+    var right = 0
+    expect player.text(13, 69, 80) == "Your guess"
+    for place, who in standings(plain) {
+      note = plain.notes[Int(who)]
+      expect player.text(14 + place, 69, 80) == if who == :you { "" } else { note.summary() }
+      if who == :you { continue }
+      truth = plain.truth(who)
+      if note.loves == truth.loves { right += 1 }
+      if note.likes == truth.likes { right += 1 }
+      if note.margin == truth.margin { right += 1 }
+    }
+
+    expect player.text(19) == "You guessed {right} of 9"
+  })
+}
+
+test "guesses earn no points, and a new game starts with a blank notebook" {
+  var player = Player.new(1)
+  player.write(:mabel, Note { loves: :butter, likes: :burnt, margin: 15 })
+  player.write(:otto, Note { loves: :berry, likes: :butter })
+  player.write(:pip, Note { margin: 5 })
+  for _ in 0..8 { player.sit_out_pancake() }
+  expect Diner.all.map(who => player.state.game.score(who)) == [171, 289, 270, 234]
+  expect player.text(19) == "You guessed 5 of 9"
+
+  player.press("n")
+  expect player.marks() == "" and player.screen.count("? > ? +?%") == 3
+  player.press("g")
+  expect [3, 4, 5].map(row => player.text(row))
+    == ["> Loves ? Loves ? Loves ?", "Likes ? Likes ? Likes ?", "Margin ? Margin ? Margin ?"]
 }

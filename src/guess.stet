@@ -57,3 +57,10 @@ pub fn Guess.earliest_call(
     )
     .min()
 }
+
+// How many of the three entries are right about this rival. A blank isn't.
+pub fn Guess.right_entries(self, truth: Rival) -> Int {
+  [@loves == truth.taste.loves, @likes == truth.taste.likes, @hunger == truth.hunger].count(
+    is_right => is_right
+  )
+}

@@ -67,3 +67,19 @@ test call_on_strip {
   Guess { loves: :butter }, 59                            => 60
   Guess { hunger: 105 }, 0                                => none
 }
+
+fn right_about_otto(guess: Guess) -> Int {
+  guess.right_entries(Rival {
+    who: :otto,
+    taste: Taste { loves: :berry, likes: :burnt },
+    hunger: 125,
+  })
+}
+
+test right_about_otto {
+  Guess {}                                => 0
+  Guess { loves: :burnt, likes: :berry, hunger: 115 } => 0
+  Guess { loves: :butter, likes: :burnt } => 1
+  Guess { loves: :berry, hunger: 125 }    => 2
+  Guess { loves: :berry, likes: :burnt, hunger: 125 } => 3
+}

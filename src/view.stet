@@ -45,7 +45,7 @@ fn draw(edit frame: Frame, state: App) {
   match state.phase {
     :ready | :gliding | :resting => play_screen.draw(edit frame, state)
     :table(number) => table_screen.draw(edit frame, state.game, number)
-    :final => final_screen.draw(edit frame, state.game)
+    :final => final_screen.draw(edit frame, state.game, state.notebook)
   }
 }
 
