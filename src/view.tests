@@ -621,7 +621,7 @@ test "a pause or the help holds the rest after a cut too" {
 test "the help names each topping beside its mark" {
   var player = Player.new(1)
   player.press("?")
-  expect player.text(3) == "● berries ■ butter ▒ burnt"
+  expect player.text(1) == "● berries ■ butter ▒ burnt"
 }
 
 test "the knife waits while the window is too small to show it" {
