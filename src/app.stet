@@ -1,7 +1,10 @@
 // The state of the interface, and what the player can do to it.
 import random { Rng }
 import ./game { Game, Number }
+import ./guess
 import ./notebook { Cursor, Notebook }
+import ./pancake
+import ./rival { Rival }
 import ./round { Round }
 
 pub type Phase =
@@ -34,6 +37,9 @@ pub type App {
   }
   // A call is only ever pending for a piece that you could take.
   claim if @is_calling { can_call(@game, @phase) }
+  // Guesses last all game, and the notebook is never open once the knife has started.
+  claim every method except [step_entry, play_again] { @notebook == old @notebook }
+  claim if @cursor is not none { @phase is :ready | :table(_) and not @game.is_over() }
   // What's on the screen suits the state of the game, so no table is shown early.
   claim match @phase {
     :ready => is_uncut(@game.serving().round)
@@ -118,7 +124,7 @@ pub fn App.end_rest(edit self) {
 
 // Lets the others finish the pancake at once.
 pub fn App.skip_to_table(edit self) {
-  require not @are_you_in()
+  require not @are_you_in() and @cursor is none
   claim @phase == :table((old @game).number)
 
   while not @game.serving().round.is_over() { @game.tick(false) }
@@ -168,14 +174,63 @@ pub fn App.can_open_notebook(self) -> Bool { @phase is :ready | :table(_) and no
 
 pub fn App.open_notebook(edit self) {
   require @can_open_notebook()
+  claim is_game_untouched(old self, self)
 
   @cursor = Cursor {}
 }
 
 pub fn App.move_cursor(edit self, across: Int, down: Int) {
+  claim is_game_untouched(old self, self)
+
   @cursor = (@cursor else panic("the notebook is open")).moved(across, down)
 }
 
-pub fn App.step_entry(edit self) { @notebook.step(@cursor else panic("the notebook is open")) }
+pub fn App.step_entry(edit self) {
+  claim is_game_untouched(old self, self)
 
-pub fn App.close_notebook(edit self) { @cursor = none }
+  @notebook.step(@cursor else panic("the notebook is open"))
+}
+
+pub fn App.close_notebook(edit self) {
+  claim is_game_untouched(old self, self)
+
+  @cursor = none
+}
+
+// Whether nothing differs but the notebook and its cursor, not even the deal of the next game.
+spec fn is_game_untouched(before: App, after: App) -> Bool {
+  identical(after, App { ..before, notebook: after.notebook, cursor: after.cursor })
+}
+
+// A rival who's still in has a mark if you've guessed their loves. If none of your guesses about
+// them is wrong they never call before it, and if all three are right they call as soon as it's
+// behind the blade.
+pub proof fn marks_are_honest(state: App, seated: Rival) {
+  spec serving = state.game.serving()
+  spec guessed = state.notebook.about(seated.who)
+
+  require state.game.rivals.has(seated)
+  require serving.round.waiting.has(seated.who) and serving.round.last_cut < pancake.width
+  require guessed.loves == seated.taste.loves
+  require guessed.likes is none or guessed.likes == seated.taste.likes
+  require guessed.hunger is none or guessed.hunger == seated.hunger
+
+  spec is_calling = seated.is_calling(serving.cake, serving.round)
+  claim state.notebook.mark(seated.who, serving) is some(mark)
+    and if guessed.likes is none or guessed.hunger is none {
+      not is_calling or serving.round.blade >= mark
+    } else {
+      is_calling == (serving.round.blade >= mark)
+    }
+
+  spec round = serving.round
+  prove guess.fits(guessed, seated)
+  prove rival.has_enough(seated, serving.cake, round)
+    == rival.would_take(seated, serving.cake, round.last_cut, round.blade, round.waiting.size)
+  if state.notebook.mark(seated.who, serving) is some(blade) {
+    if guessed.likes is not none and guessed.hunger is not none {
+      prove rival.would_take(seated, serving.cake, round.last_cut, blade, round.waiting.size)
+      rival.more_is_enough(seated, serving.cake, round.last_cut, blade, round.waiting.size)
+    }
+  }
+}

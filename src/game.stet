@@ -39,6 +39,8 @@ pub type Game {
   claim every rival in @rivals { rival.who != :you }
   // Each of the other seats has one rival.
   claim @rivals.size == 3 and every seat, rival in @rivals { Int(rival.who) == seat + 1 }
+  // The notebook offers every margin that a rival can have.
+  claim every rival in @rivals { hungers.has(rival.hunger) }
   // Nobody's tastes change during a game.
   claim every method { @your_taste == old @your_taste and @rivals == old @rivals }
   // The pancakes are served in turn. Each is whole until then, and is shared out before the next.

@@ -1,7 +1,7 @@
 // What the player has guessed about one rival.
 import ./diner { Diner }
 import ./game
-import ./pancake { Cell, Pancake, Position }
+import ./pancake { Cell, Pancake, Position, width }
 import ./rival { Hunger, Rival }
 import ./taste { Taste }
 
@@ -15,7 +15,8 @@ pub type Topping = Cell where it != :plain
 
 // An entry that's none is blank.
 pub data Guess { loves: Topping? = none, likes: Topping? = none, hunger: Hunger? = none }
-  where likes is none or (loves is not none and likes != loves)
+  where likes is none or (loves is not none and likes != loves),
+    hunger is none or game.hungers.any(dealt => dealt == hunger)
 
 // Likes stays blank while loves is.
 pub fn Guess.can_step(self, entry: Entry) -> Bool { entry != :likes or @loves is not none }
@@ -36,6 +37,27 @@ fn next_choice<T: Equal + Copy>(choices: [T], chosen: T?) -> T? {
   choices.get(at + 1)
 }
 
+// Whether a game could deal this rival, and no entry is wrong about them.
+pub spec fn fits(guess: Guess, who: Rival) -> Bool {
+  game.hungers.has(who.hunger)
+    and (guess.loves is none or guess.loves == who.taste.loves)
+    and (guess.likes is none or guess.likes == who.taste.likes)
+    and (guess.hunger is none or guess.hunger == who.hunger)
+}
+
+// Whether no rival who fits the guess would take a smaller piece, and one of them would take this.
+pub spec fn is_earliest_call(guess: Guess, cake: Pancake, from: Int, to: Int, diners: Int) -> Bool {
+  from < to
+    and (every fitting: Rival {
+      if fits(guess, fitting) {
+        every earlier in from + 1..to { not rival.would_take(fitting, cake, from, earlier, diners) }
+      }
+    })
+    and any fitting: Rival {
+      fits(guess, fitting) and rival.would_take(fitting, cake, from, to, diners)
+    }
+}
+
 // Where the smallest piece that this rival would call for ends, if the guess is right. A blank
 // likes or margin could be anything, so this is the earliest call that fits. With loves blank,
 // there's none.
@@ -46,6 +68,10 @@ pub fn Guess.earliest_call(
   from: Position,
   diners: Int,
 ) -> Position? {
+  require from < width and 2 <= diners <= 4
+  claim (result is none) == (@loves is none)
+  claim if result is some(blade) { is_earliest_call(self, cake, from, blade, diners) }
+
   loves = try @loves
 
   // The least hungry rival calls first, and they're listed from the least.

@@ -31,6 +31,16 @@ pub fn Notebook.step(edit self, cursor: Cursor) { @guesses[cursor.seat].step(cur
 // Where the blade will be when this diner calls, if the player's guess is right. Their mark is
 // above the column just before that.
 pub fn Notebook.mark(self, who: Diner, serving: Serving) -> Position? {
+  spec now = serving.round
+  claim (result is not none)
+    == (who != :you
+      and now.waiting.has(who)
+      and now.last_cut < width
+      and @about(who).loves is not none)
+  claim if result is some(blade) {
+    guess.is_earliest_call(@about(who), serving.cake, now.last_cut, blade, now.waiting.size)
+  }
+
   round = serving.round
   if who == :you or not round.waiting.has(who) or round.last_cut == width { return none }
   @about(who).earliest_call(who, serving.cake, round.last_cut, round.waiting.size)

@@ -17,6 +17,12 @@ pub spec fn has_enough(rival: Rival, cake: Pancake, round: Round) -> Bool {
     >= rival.hunger * rival.taste.worth(cake.columns[round.last_cut..])
 }
 
+// The same for any piece, with this many diners left.
+pub spec fn would_take(rival: Rival, cake: Pancake, from: Int, to: Int, diners: Int) -> Bool {
+  100 * rival.taste.worth(cake.columns[from..to]) * diners
+    >= rival.hunger * rival.taste.worth(cake.columns[from..])
+}
+
 pub fn Rival.is_calling(self, cake: Pancake, round: Round) -> Bool {
   claim result
     == (round.waiting.has(@who) and round.last_cut < round.blade and has_enough(self, cake, round))
@@ -46,6 +52,9 @@ pub fn Rival.temptation(self, cake: Pancake, round: Round) -> Int {
 }
 
 fn Rival.temptation_of(self, offered: Int, remaining: Int, diners: Int) -> Int {
+  require offered >= 0 and remaining >= 0 and diners >= 0
+  claim (result >= 100) == (100 * offered * diners >= @hunger * remaining)
+
   // If nothing that remains is worth having, there's nothing to wait for.
   if remaining == 0 { return 100 }
   100 * 100 * offered * diners / (remaining * @hunger)
@@ -55,13 +64,38 @@ fn Rival.temptation_of(self, offered: Int, remaining: Int, diners: Int) -> Int {
 // many diners are left.
 pub fn Rival.first_call(self, cake: Pancake, from: Position, diners: Int) -> Position {
   require from < width and 2 <= diners <= 4
+  claim from < result
+  claim every to in from + 1..=width { would_take(self, cake, from, to, diners) == (result <= to) }
 
   remaining = @taste.worth(cake.columns[from..])
   var offered = 0
   for to in from + 1..width {
+    invariant offered == @taste.worth(cake.columns[from..to - 1])
+    invariant every earlier in from + 1..to { not would_take(self, cake, from, earlier, diners) }
+
     offered += @taste.worth(cake.columns[to - 1..to])
-    if @temptation_of(offered, remaining, diners) >= 100 { return to }
+    if @temptation_of(offered, remaining, diners) >= 100 {
+      proof more_is_enough(self, cake, from, to, diners)
+      return to
+    }
   }
 
+  prove would_take(self, cake, from, width, diners) by { cases diners }
   width
+}
+
+// No cell is worth less than nothing, so a rival who'd take a piece would take any longer one.
+pub proof fn more_is_enough(
+  rival: Rival,
+  cake: Pancake,
+  from: Position,
+  to: Position,
+  diners: Int,
+) {
+  require from <= to and diners >= 0 and would_take(rival, cake, from, to, diners)
+  claim every later in to..=width { would_take(rival, cake, from, later, diners) }
+
+  prove every later in to..=width {
+    rival.taste.worth(cake.columns[from..later]) >= rival.taste.worth(cake.columns[from..to])
+  }
 }
