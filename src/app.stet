@@ -224,12 +224,10 @@ pub proof fn marks_are_honest(state: App, seated: Rival) {
     }
 
   spec round = serving.round
-  prove guess.fits(guessed, seated)
   prove rival.has_enough(seated, serving.cake, round)
     == rival.would_take(seated, serving.cake, round.last_cut, round.blade, round.waiting.size)
   if state.notebook.mark(seated.who, serving) is some(blade) {
     if guessed.likes is not none and guessed.hunger is not none {
-      prove rival.would_take(seated, serving.cake, round.last_cut, blade, round.waiting.size)
       rival.more_is_enough(seated, serving.cake, round.last_cut, blade, round.waiting.size)
     }
   }

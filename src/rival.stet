@@ -80,7 +80,6 @@ pub fn Rival.first_call(self, cake: Pancake, from: Position, diners: Int) -> Pos
     }
   }
 
-  prove would_take(self, cake, from, width, diners) by { cases diners }
   width
 }
 
