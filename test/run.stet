@@ -37,6 +37,8 @@ fn main() {
   wait_for(terminal, edit screen, "skip to the table", typing: " ")
   terminal.add("s".bytes)
   wait_for(terminal, edit screen, "What every piece was worth")
+  terminal.add("g ".bytes)
+  wait_for(terminal, edit screen, "Loves   ● berries")
   terminal.add("q".bytes)
 
   // Read to the end, since it can't end while the terminal's buffer is full.
