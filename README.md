@@ -6,6 +6,11 @@ unless one of three rivals with different tastes claims it. Watch them fidget, a
 pieces and the table after each pancake. A whole pancake is worth 100 points to each diner, and the
 most points after eight pancakes wins.
 
+Write down what you think each rival loves and likes, and their margin, in the notebook. It checks
+your guesses against their past pieces, and their initials above the pancake mark where they'll call
+if you're right. Cards show a guess as `● > ■ +15%`: loves berries, likes butter, and waits for an
+even share of what's left plus 15% of that share.
+
     stet build
     tmp/main
     tmp/main --seed 7    # the same diners and pancakes every time
@@ -18,6 +23,7 @@ It needs a UTF-8 terminal of at least 80 by 24, and can be played without color 
 | Enter | Start the knife, or leave a table: on to what's next, or back to the waiting knife |
 | s | Skip to the table, once you have your piece |
 | Left, Right | Look through the finished pancakes' tables. Left opens them while the knife waits to start, and from the final scores |
+| g | Open the notebook, while the knife waits to start or from a table, until the last pancake's knife has started. In it the arrows choose an entry, Space changes it, and Enter or g goes back |
 | p | Pause |
 | ? | Show the rules |
 | n | Start a new game, from the final scores |
@@ -54,15 +60,26 @@ The proofs are about the game's state. They stop short of the keys and the scree
 - A diner's score is the points for their own pieces of the finished pancakes, by their own tastes,
   and the winners are just those with the highest score.
 - Every column of a baked pancake starts with a plain cell.
+- A diner has a mark just when they're a rival who's still in, there's pancake left after the last
+  cut, and you've guessed their loves. It's at the earliest call of any tastes and margin that fit
+  your guess, from the last cut and with the diners now left, so nobody's real tastes come into it.
+- If none of your guesses about a rival is wrong, they never call before their mark. If all three
+  are right, they call as soon as the marked column is behind the blade.
+- Opening the notebook, writing in it and closing it change nothing else, and a tick doesn't depend
+  on what's in it. It's only open while a knife waits or over a table, before the game is over. Only
+  stepping an entry or a new game changes your guesses.
 
 These take a piece's worth as the code adds it up. That it's 8, 3, 1 or 0 a cell is only tested.
 
 ## What's only tested
 - Everything on the screen. Tests play whole games by the keys beside a plain model of the rules,
   src/model.tests. On every tick they compare the picture, the order for ties, the points on offer,
-  your tastes, the scores and the rivals' past pieces with it, and then each table and the final
-  screen. Of the colors, they check only that each topping has its own, and that nothing is drawn in
-  the color behind it, even on a terminal with just 16.
+  your tastes, the scores, the rivals' past pieces, your guesses and the marks with it, and then each
+  table, the notebook and the final screen. Of the colors, they check only that each topping has its
+  own, and that nothing is drawn in the color behind it, even on a terminal with just 16.
+- How the notebook's entries step, that a new game blanks them, which mark shows in a shared column,
+  and how many entries were right. Also the notebook's widths and counts, and that they give nothing
+  away: the code that works them out and draws them isn't given anyone's tastes.
 - What each key does, including that only Space calls, and that skipping to the table doesn't change
   who gets what. Also the knife's pace, and that it waits in a pause, the help or a small window.
 - What happens when the program is held up: that a wait starts again just once, that the ticks keep
