@@ -25,6 +25,7 @@ pub fn Guess.can_step(self, entry: Entry) -> Bool { entry != :likes or @loves is
 pub fn Guess.step(edit self, entry: Entry) {
   require @can_step(entry)
 
+  // allow(slow-guard): It looks through three margins, once for each press of Space.
   match entry {
     :loves => self = Guess { loves: next_choice(pancake.toppings, @loves), hunger: @hunger }
     :likes => @likes = next_choice(pancake.toppings.filter(topping => topping != @loves), @likes)
