@@ -1,7 +1,10 @@
 # Notes
 
 ## Open questions
-None.
+- Do you want lengths other than 4, 8 and 12? You asked for any number of pancakes up to 12, but the
+  lead in ties moves on a seat with each pancake, so only a multiple of four keeps rule 3. In a game
+  of five, you'd lead twice and each rival once. The other lengths are refused until you say that
+  rule 3 may give way, as to "nobody leads more than once more than anyone else".
 
 ## Rules that must always hold
 1. Every cell of a pancake goes to exactly one diner, and every diner gets exactly one piece.
@@ -24,8 +27,18 @@ None.
    first.
 10. The notebook changes nothing in the game. Whatever I write, the same calls get the same pieces
     and scores.
+11. A game serves, scores and shows just as many pancakes as it says it has, and the final scores
+    come after the last of them and no sooner.
+12. In a seed's first game, the same calls on a pancake get the same pieces and points, however long
+    the game is.
 
 ## Other rules
+- A game has 4, 8 or 12 pancakes, as `--pancakes` says, and eight without it. A new game is as long
+  as the one before. For any other length the game doesn't open: one line on standard error says
+  what's wrong, and the exit status is 2.
+- A seed deals the same diners and pancakes in its first game, whatever the length. A shorter game
+  stops sooner, and a longer one goes on with fresh pancakes. The games after the first depend on the
+  length as well as the seed.
 - A cell is worth 8 to a diner who loves its topping, 3 if they like it, 0 if they loathe it, and 1
   if it's plain. No two diners have the same tastes, and someone may well love the burnt patches.
 - A rival calls once the piece is worth an even share of what remains, plus 5%, 15% or 25% of that
@@ -86,6 +99,7 @@ None.
   from that piece's start and with the diners then left, and it says how many match. A piece that
   ends at the far rim gets no width and isn't counted. With loves blank, or nothing to count, there's
   no count.
+- The final scores have a column for each pancake of the game, and no others.
 - The final scores say how many of the nine entries were right. Each counts by itself, so a likes can
   be right under a wrong loves. A blank isn't right, and guesses earn no points.
 - Nothing is saved, and q quits without asking.
