@@ -519,6 +519,15 @@ test "each new game is a new deal" {
   }
 }
 
+test "a seed's later games of eight pancakes stay as they've always been" {
+  var player = Player.new(1)
+  for scores in [[171, 289, 270, 234], [189, 270, 255, 233], [147, 245, 291, 240]] {
+    for _ in 0..8 { player.sit_out_pancake() }
+    expect Diner.all.map(who => player.state.game.score(who)) == scores
+    player.press("n")
+  }
+}
+
 test "the arrows go through the tables so far" {
   var player = started(1)
   player.wait_for_end()
