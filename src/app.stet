@@ -1,6 +1,6 @@
 // The state of the interface, and what the player can do to it.
 import random { Rng }
-import ./game { Game, Number }
+import ./game { Game, Length, Number }
 import ./guess
 import ./notebook { Cursor, Notebook }
 import ./pancake
@@ -35,6 +35,8 @@ pub type App {
   claim every method except [play_again] {
     @game.your_taste == (old @game).your_taste and @game.rivals == (old @game).rivals
   }
+  // Every game is as long as the first.
+  claim every method { @game.length == (old @game).length }
   // A call is only ever pending for a piece that you could take.
   claim if @is_calling { can_call(@game, @phase) }
   // Guesses last all game, and the notebook is never open once the knife has started.
@@ -54,7 +56,9 @@ spec fn is_uncut(round: Round) -> Bool { not round.is_over() and round.blade == 
 // A table is for a finished pancake, and is never shown while another is being cut.
 spec fn can_show_table(current: Game, number: Number) -> Bool {
   round = current.serving().round
-  current.servings[number].round.is_over() and (round.is_over() or is_uncut(round))
+  number < current.length
+    and current.servings[number].round.is_over()
+    and (round.is_over() or is_uncut(round))
 }
 
 spec fn can_call(current: Game, phase: Phase) -> Bool {
@@ -62,9 +66,11 @@ spec fn can_call(current: Game, phase: Phase) -> Bool {
   phase == :gliding and round.waiting.has(:you) and round.last_cut < round.blade
 }
 
-pub fn App.new(seed: Int) -> App {
+pub fn App.new(seed: Int, length: Length) -> App {
+  claim result.game.length == length and result.game.number == 0
+
   var rng = random.new(seed)
-  first = Game.new(edit rng)
+  first = Game.new(edit rng, length)
   App { game: first, rng }
 }
 
@@ -147,7 +153,7 @@ pub fn App.leave_table(edit self) {
   // you to start the knife, and the final scores follow the last.
   claim if not (old @game).serving().round.is_over() {
     @game == old @game and @phase == :ready
-  } else if (old @game).number < game.pancake_count - 1 {
+  } else if (old @game).number < @game.length - 1 {
     @game.number == (old @game).number + 1 and @phase == :ready
   } else {
     @phase == :final
@@ -164,7 +170,7 @@ pub fn App.leave_table(edit self) {
 pub fn App.play_again(edit self) {
   require @phase == :final
 
-  @game = Game.new(edit @rng)
+  @game = Game.new(edit @rng, @game.length)
   @notebook = Notebook.new()
   @phase = :ready
 }

@@ -10,7 +10,7 @@ fn Player.card_line(self, who: Diner, line: Int) -> Text {
 }
 
 fn for_each_play_screen(seed: Size, check: fn(Player, Model)) {
-  play_along(seed, (scene, player, plain) => {
+  play_along(seed, 8, (scene, player, plain) => {
     if scene is not :table(_) | :notebook | :final { check(player, plain) }
   })
 }

@@ -18,7 +18,7 @@ pub fn draw(edit frame: Frame, current: Game, book: Notebook) {
   paint.put_centered(edit frame, 2, verdict(current.leaders()))
 
   frame.put(12, scores_row, "Pancake", faint)
-  for number in 0..game.pancake_count {
+  for number in 0..current.length {
     paint.put_right(edit frame, score_end(number), scores_row, [run("#{number + 1}", faint)])
   }
 

@@ -6,7 +6,7 @@ import ./player { Player, play_along }
 fn standings(plain: Model) -> List<Diner> { Diner.all.sorted_by(who => -plain.score(who)) }
 
 test "the final scores give what everyone earned from each pancake, and who won" {
-  play_along(each(0..5), (scene, player, plain) => {
+  play_along(each(0..5), 8, (scene, player, plain) => {
     if scene != :final { return }
     order = standings(plain)
     winners = order.filter(who => plain.score(who) == plain.score(order[0]))
@@ -26,7 +26,7 @@ test "only your own win is praised" {
 }
 
 test "everyone's tastes and margins are revealed under the right headings" {
-  play_along(each(0..5), (scene, player, plain) => {
+  play_along(each(0..5), 8, (scene, player, plain) => {
     if scene != :final { return }
     for place, who in standings(plain) {
       ranking = plain.ranking(who)
@@ -49,7 +49,7 @@ test "everyone's tastes and margins are revealed under the right headings" {
 }
 
 test "your guesses are beside the truth, with how many entries were right" {
-  play_along(each(0..5), (scene, player, plain) => {
+  play_along(each(0..5), 8, (scene, player, plain) => {
     if scene != :final { return }
     var right = 0
     expect player.text(13, 69, 80) == "Your guess"

@@ -6,13 +6,18 @@ import ./rival { Hunger, Rival }
 import ./round { Piece, Round }
 import ./taste { Taste }
 
-pub const pancake_count = 8
+// How many pancakes a game has. The lead in ties moves on a seat with each, so with any other
+// number, some diners would lead more often than others.
+pub type Length = Int where it is 4 | 8 | 12
+
+pub const usual_length: Length = 8
+const max_length = 12
 
 // With these, a player who never calls seldom wins, and one who reads the rivals usually does.
 pub const hungers: [Hunger; 3] = [105, 115, 125]
 
 // Pancakes are numbered from 0.
-pub type Number = Int where 0 <= it < pancake_count
+pub type Number = Int where 0 <= it < max_length
 
 // How many of the first `count` pancakes give this diner this place in the order of priority.
 spec fn times_placed(who: Diner, place: Int, count: Int) -> Int {
@@ -21,9 +26,9 @@ spec fn times_placed(who: Diner, place: Int, count: Int) -> Int {
 }
 
 // With the rotation that `round.priority` claims, every diner has every place equally often.
-pub proof fn priority_is_fair(who: Diner, place: Int) {
+pub proof fn priority_is_fair(game: Game, who: Diner, place: Int) {
   require 0 <= place < 4
-  claim times_placed(who, place, pancake_count) * 4 == pancake_count
+  claim times_placed(who, place, game.servings.size) * 4 == game.servings.size
 }
 
 pub data Serving { cake: Pancake, round: Round }
@@ -31,10 +36,11 @@ pub data Serving { cake: Pancake, round: Round }
 pub type Game {
   pub readonly your_taste: Taste,
   pub readonly rivals: List<Rival>,
+  pub readonly length: Length,
   // All of the game's pancakes, including those still to come.
   pub readonly servings: List<Serving>,
   pub readonly number: Number = 0,
-} where servings.size == pancake_count
+} where servings.size == length, number < length
   // No rival can call in your name.
   claim every rival in @rivals { rival.who != :you }
   // Each of the other seats has one rival.
@@ -43,14 +49,16 @@ pub type Game {
   claim every rival in @rivals { hungers.has(rival.hunger) }
   // Nobody's tastes change during a game.
   claim every method { @your_taste == old @your_taste and @rivals == old @rivals }
+  // Nor does its length.
+  claim every method { @length == old @length }
   // The pancakes are served in turn. Each is whole until then, and is shared out before the next.
   claim every earlier in 0..@number { @servings[earlier].round.is_over() }
-  claim every later in @number + 1..pancake_count {
+  claim every later in @number + 1..@length {
     @servings[later].round.waiting == round.priority(later) and @servings[later].round.blade == 0
   }
 
-pub fn Game.new(edit rng: Rng) -> Game {
-  claim result.number == 0
+pub fn Game.new(edit rng: Rng, length: Length) -> Game {
+  claim result.number == 0 and result.length == length
   claim every number, serving in result.servings { serving.round == Round.new(number) }
 
   tastes = taste.shuffled(edit rng)
@@ -62,18 +70,19 @@ pub fn Game.new(edit rng: Rng) -> Game {
     Rival { who: :pip, taste: tastes[3], hunger: dealt[2] },
   ]
 
+  // The pancakes are dealt last, so that the length makes no difference to what comes before.
   var servings = List<Serving>()
-  for number in 0..pancake_count {
+  for number in 0..length {
     servings.push(Serving { cake: pancake.bake(edit rng), round: Round.new(number) })
   }
 
-  Game { your_taste: tastes[0], rivals, servings }
+  Game { your_taste: tastes[0], rivals, length, servings }
 }
 
 // The pancake that's on the table.
 pub fn Game.serving(self) -> read Serving { @servings[@number] }
 
-pub fn Game.is_over(self) -> Bool { @number == pancake_count - 1 and @serving().round.is_over() }
+pub fn Game.is_over(self) -> Bool { @number == @length - 1 and @serving().round.is_over() }
 
 pub fn Game.taste_of(self, who: Diner) -> Taste {
   claim if who == :you { result == @your_taste }

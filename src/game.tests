@@ -1,9 +1,9 @@
-import ./model { Model, Plan }
+import ./model { Columns, Model, Plan }
 import ./pancake { width }
 
-fn seeded(seed: Int) -> Game {
+fn seeded(seed: Int, length: Length = 8) -> Game {
   var rng = random.new(seed)
-  Game.new(edit rng)
+  Game.new(edit rng, length)
 }
 
 // Plays to the end, with you calling whenever `is_calling` says so.
@@ -36,9 +36,13 @@ test "the margins are 5, 15 and 25%, and any rival may be dealt any margin and a
   }
 }
 
-test "a whole game agrees with the plain model on every tick" (seed: Int, plans: [Plan; 8]) {
-  var game = seeded(seed), plain = Model.new(game)
-  for number, plan in plans {
+test "a whole game agrees with the plain model on every tick" (
+  seed: Int,
+  length: Length,
+  plans: [Plan; 12],
+) {
+  var game = seeded(seed, length), plain = Model.new(game)
+  for number, plan in plans[..length] {
     if number > 0 {
       game.serve_next()
       plain.serve_next()
@@ -54,7 +58,7 @@ test "a whole game agrees with the plain model on every tick" (seed: Int, plans:
     }
 
     expect Diner.all.all(who => game.score(who) == plain.score(who))
-    expect game.is_over() == (number == 7)
+    expect game.is_over() == (number == length - 1)
   }
 }
 
@@ -80,6 +84,31 @@ test "a game goes the same way whatever your tastes are" {
   other = Game { ..game, your_taste: taste.shuffled(edit rng)[each(0..6)] }
   expect played(other, now => is_blade_past(now, 14)).servings
     == played(game, now => is_blade_past(now, 14)).servings
+}
+
+test "the same calls get the same pieces and points, however long the game is" (
+  seed: Int,
+  patience: [Columns; 12],
+) {
+  long = played(seeded(seed, 12), now => is_blade_past(now, patience[now.number]))
+  for length in [4, 8] {
+    short = played(seeded(seed, length), now => is_blade_past(now, patience[now.number]))
+    expect short.your_taste == long.your_taste and short.rivals == long.rivals
+    expect short.servings == long.servings[..length]
+    for who in Diner.all {
+      expect short.score(who) == long.servings[..length].sum(serving => long.earned(who, serving))
+    }
+  }
+}
+
+test "a long game never serves the same pancake twice" (seed: Int) {
+  cakes = seeded(seed, 12).servings.map(serving => serving.cake)
+  expect cakes.all(cake => cakes.count(other => other == cake) == 1)
+}
+
+test "everyone leads the order for ties equally often" (length: Length) {
+  leaders = seeded(1, length).servings.map(serving => serving.round.waiting[0])
+  expect Diner.all.all(who => 4 * leaders.count(leader => leader == who) == length)
 }
 
 test "a pancake isn't scored until it's all shared out" {

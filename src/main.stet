@@ -7,6 +7,7 @@ import screen_io { ScreenIo }
 import terminal
 import extra/term_ui as ui
 import ./app { App }
+import ./game
 import ./pace { Pace }
 import ./view
 
@@ -36,7 +37,7 @@ fn run_on_screen(app: App) -> ui.Ending {
 
 fn main() -> u8 {
   options = cli.read<Options>("saywhen") catch e { return cli.report(e) }
-  app = App.new(options.seed else Random.below(Int.max_value()))
+  app = App.new(options.seed else Random.below(Int.max_value()), game.usual_length)
   ending = run_on_screen(app) catch e {
     return io.report(1, "saywhen: can't use the terminal: {e}")
   }

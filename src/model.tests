@@ -46,6 +46,8 @@ pub fn Model.new(dealt: Game) -> Model {
   }
 }
 
+pub fn Model.length(self) -> Int { @cakes.size }
+
 pub fn Model.number(self) -> Int { @shared.size - 1 }
 
 pub fn Model.pieces(self) -> List<Piece> { @shared[@number()] }

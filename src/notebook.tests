@@ -16,7 +16,7 @@ fn expected_marks(plain: Model) -> Text {
 }
 
 test "every screen has just the marks that your guesses, the pancake and the cuts call for" {
-  play_along(each(0..4), (scene, player, plain) => {
+  play_along(each(0..4), 8, (scene, player, plain) => {
     match scene {
       :notebook | :final => {}
       :table(_) => expect player.marks() == ""

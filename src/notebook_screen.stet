@@ -14,7 +14,6 @@ const gap = 3
 const heading_row = 2
 const checks_row = 7
 const width_column = 19
-const count_row = checks_row + game.pancake_count + 1
 
 const explanation = """
   Beside each piece is the width that your guess would have marked. A piece that
@@ -37,8 +36,12 @@ pub fn draw(edit frame: Frame, book: Notebook, cursor: Cursor, servings: [Servin
     draw_checks(edit frame, left, book, who, servings)
   }
 
-  for at, line in explanation.lines() { frame.put(1, count_row + 3 + at, line, faint) }
+  for at, line in explanation.lines() {
+    frame.put(1, count_row(servings.size) + 3 + at, line, faint)
+  }
 }
+
+fn count_row(length: Int) -> Int { checks_row + length + 1 }
 
 fn entry_title(entry: Entry, is_chosen: Bool) -> Run {
   run("{if is_chosen { ">" } else { " " }} {entry.title.pad_end(7)}", Style { reverse: is_chosen })
@@ -78,6 +81,6 @@ fn draw_checks(edit frame: Frame, left: Int, book: Notebook, who: Diner, serving
   }
 
   if counted > 0 {
-    frame.put(left, count_row, "{matching} of {counted} match", strong)
+    frame.put(left, count_row(servings.size), "{matching} of {counted} match", strong)
   }
 }

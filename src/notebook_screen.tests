@@ -147,7 +147,7 @@ fn expected_checks(plain: Model, who: Diner) -> List<Text> {
 }
 
 test "the notebook lists every piece, with just the widths and counts that your guesses give" {
-  play_along(each(0..5), (scene, player, plain) => {
+  play_along(each(0..5), 8, (scene, player, plain) => {
     if scene != :notebook { return }
     for who in Diner.all[1..] {
       expected = expected_checks(plain, who)

@@ -5,7 +5,7 @@ import ./player { Player, play_along, started }
 
 // `check` is also given the number of the pancake that should be drawn.
 fn for_each_picture(seed: Size, check: fn(Player, Model, Int)) {
-  play_along(seed, (scene, player, plain) => {
+  play_along(seed, 8, (scene, player, plain) => {
     match scene {
       :notebook | :final => {}
       :table(number) => check(player, plain, number)
@@ -91,7 +91,7 @@ test "whatever colors a terminal has, nothing on any screen is drawn in the colo
   var reader = Player.new(1)
   reader.press("?")
   expect hidden_text(reader, palette) == ""
-  play_along(1, (_, player, _) => { expect hidden_text(player, palette) == "" })
+  play_along(1, 8, (_, player, _) => { expect hidden_text(player, palette) == "" })
 }
 
 // What's on this player's screen, but can't be seen with this palette.

@@ -14,7 +14,7 @@ const message_row = 14
 pub fn draw(edit frame: Frame, state: App) {
   serving = state.game.serving()
   round = serving.round
-  frame.put(1, 0, "Pancake {state.game.number + 1} of {game.pancake_count}", strong)
+  frame.put(1, 0, "Pancake {state.game.number + 1} of {state.game.length}", strong)
   if not round.is_over() {
     order = [run("Ties go to: ", faint)] + paint.names(round.waiting, " > ")
     paint.put_right(edit frame, paint.columns - 1, 0, order)

@@ -1,12 +1,12 @@
 // These tests read every screen of whole games, and compare it with the plain model.
 import ./diner { Diner }
 import ./model { Model }
-import ./player { Scene, play_along, started }
+import ./player { Scene, lengths, play_along, started }
 
 fn titles(diners: [Diner], separator: Str) -> Text { diners.map(who => who.title).join(separator) }
 
 fn expected_heading(plain: Model) -> Text {
-  heading = "Pancake {plain.number() + 1} of 8"
+  heading = "Pancake {plain.number() + 1} of {plain.length()}"
   if plain.waiting().is_empty() { return heading }
   "{heading} Ties go to: {titles(plain.waiting(), " > ")}"
 }
@@ -42,7 +42,7 @@ fn expected_message(scene: Scene, plain: Model) -> Text? {
 }
 
 test "the order for ties, the points on offer and the news of a cut are always true" {
-  play_along(each(0..5), (scene, player, plain) => {
+  play_along(each(0..5), each(lengths), (scene, player, plain) => {
     if expected_message(scene, plain) is some(expected) {
       expect player.text(0) == expected_heading(plain)
       expect player.text(14) == expected

@@ -3,6 +3,7 @@ import extra/term_ui as ui
 import extra/tui { Frame }
 import ./app { App, Phase }
 import ./diner { Diner }
+import ./game { Length }
 import ./model { Model, Note, Plan }
 import ./pace { Pace }
 import ./pancake { Cell }
@@ -14,6 +15,8 @@ pub const tick = 280ms
 pub const rest = 1500ms
 pub const shortest_stall = 50ms
 
+pub const lengths: [Length; 3] = [4, 8, 12]
+
 pub const left_key = "\x1b[D"
 pub const right_key = "\x1b[C"
 pub const up_key = "\x1b[A"
@@ -22,8 +25,8 @@ pub const down_key = "\x1b[B"
 pub data Player { state: App, timing: Pace = Pace.new(), session: ui.Session, screen: Text = "" }
 
 // A player who has read the help, and is looking at the first pancake.
-pub fn Player.new(seed: Int) -> Player {
-  var player = Player { state: App.new(seed), session: ui.Session.new((80, 24)) }
+pub fn Player.new(seed: Int, length: Length = 8) -> Player {
+  var player = Player { state: App.new(seed, length), session: ui.Session.new((80, 24)) }
   player.press("\r")
   player
 }
@@ -122,7 +125,7 @@ pub fn Player.text(self, row: Int, from: Int = 0, to: Int = 80) -> Text {
 
 // The number of the pancake whose table is on the screen, counting from 0.
 pub fn Player.table_shown(self) -> Int? {
-  heading = try @text(0).strip_suffix(" of 8 What every piece was worth")
+  heading = try @text(0).strip_suffix(" of {@state.game.length} What every piece was worth")
   (try heading.trim_prefix("Pancake ").to_int()) - 1
 }
 
@@ -194,9 +197,9 @@ const plans: [Plan; 5] = [:wait_for(1), :tie, :wait_for(9), :keep_quiet, :wait_f
 // Plays a whole game by the keys, beside the plain model, and passes every screen to `check`. It
 // looks back through the tables before each pancake, and after the final scores. It also changes
 // its guesses before each pancake.
-pub fn play_along(seed: Size, check: fn(Scene, Player, Model)) {
-  var player = Player.new(seed), plain = Model.new(player.state.game)
-  for number in 0..8 {
+pub fn play_along(seed: Size, length: Length, check: fn(Scene, Player, Model)) {
+  var player = Player.new(seed, length), plain = Model.new(player.state.game)
+  for number in 0..length {
     if number > 0 {
       plain.serve_next()
       look_back(edit player, plain, number, check)
@@ -212,7 +215,7 @@ pub fn play_along(seed: Size, check: fn(Scene, Player, Model)) {
   }
 
   check(:final, player, plain)
-  look_back(edit player, plain, 8, check)
+  look_back(edit player, plain, length, check)
 }
 
 // Each rival in turn gets guesses that are right, partly blank, wrong and blank.

@@ -14,7 +14,7 @@ const hindsight_row = 22
 
 pub fn draw(edit frame: Frame, current: Game, number: Number) {
   serving = current.servings[number]
-  frame.put(1, 0, "Pancake {number + 1} of {game.pancake_count}", strong)
+  frame.put(1, 0, "Pancake {number + 1} of {current.length}", strong)
   paint.put_right(edit frame, paint.columns - 1, 0, [run("What every piece was worth", faint)])
   plate.draw(edit frame, serving)
 

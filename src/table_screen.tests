@@ -1,10 +1,10 @@
 // These tests read every table of whole games, and compare it with the plain model. They see each
 // table after its pancake, and looking back from each later pancake and from the end.
 import ./model { Model }
-import ./player { Player, play_along }
+import ./player { Player, lengths, play_along }
 
-fn for_each_table(seed: Size, check: fn(Player, Model, Int)) {
-  play_along(seed, (scene, player, plain) => {
+fn for_each_table(seed: Size, length: game.Length, check: fn(Player, Model, Int)) {
+  play_along(seed, length, (scene, player, plain) => {
     if scene is :table(number) { check(player, plain, number) }
   })
 }
@@ -19,11 +19,11 @@ fn expected_row(plain: Model, number: Int, judge: Diner) -> Text {
 }
 
 test "a table gives each piece's owner, its toppings and its worth to everyone, and the scores" {
-  for_each_table(each(0..5), (player, plain, number) => {
+  for_each_table(each(0..5), each(lengths), (player, plain, number) => {
     pieces = plain.shared[number]
     owners = pieces.map(piece => "{piece.owner.title}'s piece").join(" ").replace("You's", "Your")
     toppings = pieces.map(piece => plain.toppings(number, piece)).join(" ")
-    expect player.text(0) == "Pancake {number + 1} of 8 What every piece was worth"
+    expect player.text(0) == "Pancake {number + 1} of {plain.length()} What every piece was worth"
     expect player.text(15) == owners
     expect player.text(16) == "Worth to {toppings} Score"
     for judge in Diner.all {
@@ -42,7 +42,7 @@ fn Player.is_marked(self, piece: Piece) -> Bool {
 test "under a table is the most that you could have won, and the piece that would have won it" {
   var perfect = 0, by_calling = 0, by_keeping_quiet = 0
   for seed in 0..5 {
-    for_each_table(seed, (player, plain, number) => {
+    for_each_table(seed, 8, (player, plain, number) => {
       possible = plain.possible_pieces(number)
       points = possible.map(piece => plain.points(:you, number, piece.from, piece.to))
       most = points.max() else panic("everyone gets a piece")

@@ -37,7 +37,7 @@ pub fn show(edit state: App, edit timing: Pace) {
 }
 
 fn draw(edit frame: Frame, state: App) {
-  if state.is_help_open { return help_screen.draw(edit frame) }
+  if state.is_help_open { return help_screen.draw(edit frame, state.game.length) }
   if state.cursor is some(cursor) {
     return notebook_screen.draw(edit frame, state.notebook, cursor, state.game.servings)
   }

@@ -2,7 +2,7 @@
 import ./diner { Diner }
 import ./pancake
 import ./player {
-  Player, down_key, left_key, play_along, rest, right_key, shortest_stall, started, tick,
+  Player, down_key, left_key, lengths, play_along, rest, right_key, shortest_stall, started, tick,
 }
 import ./round
 
@@ -398,7 +398,7 @@ test "a table that Enter has left unseen is one Left away" {
 
 test "no key that acts while the knife runs can take you past the table, however often it comes" {
   set_time_limit(120s)
-  play_along(1, (scene, player, plain) => {
+  play_along(1, 8, (scene, player, plain) => {
     if scene is not :gliding | :cut { return }
     for key in all_keys {
       var hasty = copy player
@@ -409,7 +409,7 @@ test "no key that acts while the knife runs can take you past the table, however
 }
 
 test "between pancakes, the arrows reach every finished table and no other, and change nothing" {
-  play_along(each(0..3), (scene, player, plain) => {
+  play_along(each(0..3), each(lengths), (scene, player, plain) => {
     if scene != :ready { return }
     finished = plain.number()
     var reader = copy player
@@ -438,7 +438,9 @@ fn expected_table_keys(enter: Str, number: Int, latest: Int) -> Text {
 }
 
 test "the list of keys says what you can do next, and the other keys do nothing" {
-  play_along(1, (scene, player, plain) => {
+  set_time_limit(120s)
+  length = each(lengths)
+  play_along(1, length, (scene, player, plain) => {
     if scene == :notebook { return }  // Its list is tested with its screen.
     latest = plain.number()
     expected = match scene {
@@ -448,7 +450,7 @@ test "the list of keys says what you can do next, and the other keys do nothing"
       :table(number) if not plain.waiting().is_empty() =>
         expected_table_keys("back to the knife", number, latest - 1)
       :table(number) => expected_table_keys(
-        if latest == 7 { "final scores" } else { "next pancake" },
+        if latest == length - 1 { "final scores" } else { "next pancake" },
         number,
         latest,
       )
@@ -459,7 +461,7 @@ test "the list of keys says what you can do next, and the other keys do nothing"
       }
     }
 
-    has_last_knife_started = latest == 7 and plain.blade > 0
+    has_last_knife_started = latest == length - 1 and plain.blade > 0
     can_guess = scene is :ready | :table(_) and not has_last_knife_started
     listed = if can_guess { "{expected} g notebook" } else { expected }
     expect player.text(23) == "{listed} ? help q quit"
@@ -504,16 +506,19 @@ test "the final scores are the same whether or not you look back" {
   expect Diner.all.map(who => player.state.game.score(who)) == [171, 289, 270, 234]
 }
 
-test "each new game is a new deal" {
-  var player = Player.new(1), openers = List<pancake.Pancake>()
+test "each new game is a new deal, and is as long as the one before" {
+  length = each(lengths)
+  var player = Player.new(1, length), openers = List<pancake.Pancake>()
   for _ in 0..2 {
     openers.push(player.state.game.servings[0].cake)
-    for _ in 0..8 {
+    for number in 1..=length {
+      expect player.text(0).starts_with("Pancake {number} of {length} ")
       player.press("\r")
       player.wait_for_end()
       player.press("\r")
     }
 
+    expect player.state.phase == :final
     player.press("n")
     expect not openers.has(player.state.game.servings[0].cake)
   }
@@ -605,6 +610,45 @@ test "the eighth table leads to the final scores, and from there to a new game" 
   player.press("\rn")
   expect player.screen.contains("Pancake 1 of 8") and player.state.game.score(:you) == 0
   expect player.state.game.servings[0].cake != finished.servings[0].cake
+}
+
+test "in a game of four, the fourth pancake is the last" {
+  var player = Player.new(1, 4)
+  for _ in 0..3 { player.sit_out_pancake() }
+  player.press("g")
+  expect player.is_in_notebook()
+  player.press("g\r")
+  player.wait_for_end()
+  last_table = player.screen
+  expect player.table_shown() == 3 and player.text(23).starts_with("enter final scores ")
+  player.press("g")
+  expect player.screen == last_table
+
+  player.press("\r")
+  scores = player.screen
+  expect player.text(2) == "Mabel ate best."
+  for key in [left_key, right_key] {
+    player.press(key)
+    expect player.screen == last_table
+  }
+
+  player.press("\r")
+  expect player.screen == scores
+  player.press("n")
+  expect player.text(0).starts_with("Pancake 1 of 4 ")
+}
+
+test "in a game of twelve, the eighth pancake is like any other" {
+  var player = Player.new(1, 12)
+  for _ in 0..7 { player.sit_out_pancake() }
+  player.press("\r")
+  player.wait_for_end()
+  expect [17, 18, 19, 20].map(row => player.text(row, 75, 80)) == ["171", "289", "270", "234"]
+  expect player.text(23).starts_with("enter next pancake ")
+  player.press("g")
+  expect player.is_in_notebook()
+  player.press("g\r")
+  expect player.text(0).starts_with("Pancake 9 of 12 ")
 }
 
 test "the knife stands still and takes no calls during a pause or the help" {
