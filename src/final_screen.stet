@@ -3,7 +3,7 @@
 import extra/tui { Frame, Run }
 import ./cards
 import ./diner { Diner }
-import ./game { Game }
+import ./game { Game, Length }
 import ./guess { Entry }
 import ./notebook { Notebook }
 import ./paint { faint, run, strong }
@@ -19,10 +19,11 @@ pub fn draw(edit frame: Frame, current: Game, book: Notebook) {
 
   frame.put(12, scores_row, "Pancake", faint)
   for number in 0..current.length {
-    paint.put_right(edit frame, score_end(number), scores_row, [run("#{number + 1}", faint)])
+    heading = run("#{number + 1}", faint)
+    paint.put_right(edit frame, score_end(current.length, number), scores_row, [heading])
   }
 
-  paint.put_right(edit frame, 68, scores_row, [run("Score", faint)])
+  paint.put_right(edit frame, total_end(current.length), scores_row, [run("Score", faint)])
   frame.put(22, tastes_row, "Loves       Likes       Loathes     Waits for", faint)
   frame.put(guess_column, tastes_row, "Your guess", faint)
   for place, who in Diner.all.sorted_by(each => -current.score(each)) {
@@ -45,17 +46,22 @@ fn verdict(leaders: [Diner]) -> List<Run> {
   paint.names(leaders, " and ") + [run(ending, strong)]
 }
 
-fn score_end(number: Int) -> Int { 24 + 5 * number }
+// A long game's columns are closer together, so that they fit.
+fn score_end(length: Length, number: Int) -> Int {
+  24 + number * if length > 8 { 4 } else { 5 }
+}
+
+fn total_end(length: Length) -> Int { score_end(length, length - 1) + 9 }
 
 fn draw_scores(edit frame: Frame, row: Int, current: Game, who: Diner) {
   frame.put_row(12, row, [paint.name(who)])
   for number, serving in current.servings {
     piece = serving.round.piece_of(who) else panic("every pancake has been shared out")
     points = current.points(who, serving.cake, piece)
-    paint.put_right(edit frame, score_end(number), row, [run("{points}")])
+    paint.put_right(edit frame, score_end(current.length, number), row, [run("{points}")])
   }
 
-  paint.put_right(edit frame, 68, row, [run("{current.score(who)}", strong)])
+  paint.put_right(edit frame, total_end(current.length), row, [run("{current.score(who)}", strong)])
 }
 
 fn draw_tastes(edit frame: Frame, row: Int, current: Game, book: Notebook, who: Diner) {

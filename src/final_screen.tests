@@ -1,22 +1,65 @@
 // These tests read the end of whole games, and compare it with the plain model.
 import ./model { Model, Note, legend }
-import ./player { Player, play_along }
+import ./player { Player, lengths, play_along }
 
 // From the highest score down. Equal scores go by seat.
 fn standings(plain: Model) -> List<Diner> { Diner.all.sorted_by(who => -plain.score(who)) }
 
 test "the final scores give what everyone earned from each pancake, and who won" {
-  play_along(each(0..5), 8, (scene, player, plain) => {
+  length = each(lengths)
+  play_along(each(0..5), length, (scene, player, plain) => {
     if scene != :final { return }
     order = standings(plain)
     winners = order.filter(who => plain.score(who) == plain.score(order[0]))
     expect player.text(2).starts_with("{winners.map(who => who.title).join(" and ")} ate ")
-    expect player.text(5) == "Pancake #1 #2 #3 #4 #5 #6 #7 #8 Score"
+    headings = List.filled_by(length, number => "#{number + 1}").join(" ")
+    expect player.text(5) == "Pancake {headings} Score"
     for place, who in order {
-      earned = List.filled_by(8, number => "{plain.earned(who, number)}").join(" ")
+      earned = List.filled_by(length, number => "{plain.earned(who, number)}").join(" ")
       expect player.text(6 + place) == "{who.title} {earned} {plain.score(who)}"
+      expect player.word_ends(6 + place)[1..] == player.word_ends(5)[1..]
     }
   })
+}
+
+// The last column of each word in this row of the screen.
+fn Player.word_ends(self, row: Int) -> List<Int> {
+  line = "{@screen.lines()[row]} "
+  List.filled_by(line.size - 1, at => at).filter(at => line[at] != ' ' and line[at + 1] == ' ')
+}
+
+fn after_keeping_quiet(seed: Int, length: Length) -> Player {
+  var player = Player.new(seed, length)
+  for _ in 0..length { player.sit_out_pancake() }
+  player
+}
+
+test "a game of four has four columns" {
+  player = after_keeping_quiet(1, 4)
+  expect player.text(5) == "Pancake #1 #2 #3 #4 Score"
+  expect [6, 7, 8].map(row => "{player.text(row, 0, 18)} {player.text(row, 40, 80)}")
+    == ["Mabel 147", "Otto 138", "Pip 115"]
+  expect player.text(9) == "You 42 10 15 24 91"
+}
+
+test "the winner after four pancakes needn't be the winner after eight" {
+  (length, winner, first, second) =
+    each((4, "Otto", "Otto 153", "Mabel 149"), (8, "Mabel", "Mabel 292", "Otto 278"))
+  player = after_keeping_quiet(2, length)
+  expect player.text(2) == "{winner} ate best."
+  for (row, expected) in [(6, first), (7, second)] {
+    words = player.text(row).words().list()
+    expect "{words[0]} {words[length + 1]}" == expected
+  }
+}
+
+test "a game of twelve has twelve columns, which add up to each diner's score" {
+  player = after_keeping_quiet(1, 12)
+  expect player.text(5) == "Pancake #1 #2 #3 #4 #5 #6 #7 #8 #9 #10 #11 #12 Score"
+  for row in 6..10 {
+    numbers = player.text(row).words().filter_map(word => word.to_int())
+    expect numbers.size == 13 and numbers[..12].sum() == numbers[12]
+  }
 }
 
 test "only your own win is praised" {
