@@ -126,14 +126,18 @@ fn draw_choices(edit frame: Frame, left: Int, current: Game, who: Diner) {
   for number, serving in reverse current.servings {
     if shown == choices_shown { return }
     piece = serving.round.piece_of(who) else continue
-    frame.put_row(left, top + 4 + shown, choice_line(number, serving.cake, piece))
+    frame.put_row(left, top + 4 + shown, choice_line(number, current.length, serving.cake, piece))
     shown += 1
   }
 }
 
 // The pancake's number, the toppings, and how many columns the diner waited for. Leftovers weren't
 // a choice, so they say so.
-pub fn choice_line(number: Int, cake: Pancake, piece: Piece) -> List<Run> {
+pub fn choice_line(number: Int, length: Int, cake: Pancake, piece: Piece) -> List<Run> {
   size = if piece.callers.is_empty() { " rest" } else { " ↔{piece.to - piece.from}" }
-  [run("#{number + 1} ", faint)] + plate.topping_counts(cake, piece) + [run(size, faint)]
+  label = "#{number + 1}".pad_start(1 + digits(length))
+  [run("{label} ", faint)] + plate.topping_counts(cake, piece) + [run(size, faint)]
 }
+
+// How many digits to leave room for, so that the pieces of a game this long line up.
+pub fn digits(length: Int) -> Size { "{length}".size }

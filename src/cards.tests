@@ -1,6 +1,7 @@
 // These tests read every screen of whole games, and compare it with the plain model.
+import ./game { Length }
 import ./model { Model, legend }
-import ./player { Player, play_along }
+import ./player { Player, lengths, play_along }
 
 // The first column of each diner's card, and then the edge of the screen.
 const edges = [0, 17, 38, 59, 80]
@@ -9,14 +10,14 @@ fn Player.card_line(self, who: Diner, line: Int) -> Text {
   @text(16 + line, edges[Int(who)], edges[Int(who) + 1])
 }
 
-fn for_each_play_screen(seed: Size, check: fn(Player, Model)) {
-  play_along(seed, 8, (scene, player, plain) => {
+fn for_each_play_screen(seed: Size, length: Length, check: fn(Player, Model)) {
+  play_along(seed, length, (scene, player, plain) => {
     if scene is not :table(_) | :notebook | :final { check(player, plain) }
   })
 }
 
 test "each card shows that diner's own score" {
-  for_each_play_screen(each(0..3), (player, plain) => {
+  for_each_play_screen(each(0..3), 8, (player, plain) => {
     for who in Diner.all {
       expect player.card_line(who, 0).replace("─", "") == "{who.title} {plain.score(who)}"
     }
@@ -24,7 +25,7 @@ test "each card shows that diner's own score" {
 }
 
 test "your card shows your own tastes" {
-  for_each_play_screen(each(0..3), (player, plain) => {
+  for_each_play_screen(each(0..3), 8, (player, plain) => {
     ranking = plain.ranking(:you)
     expect [1, 2, 3, 4, 5].map(line => player.card_line(:you, line)) == [
       "Your tastes",
@@ -37,7 +38,7 @@ test "your card shows your own tastes" {
 }
 
 test "a rival's card shows your guess about them, clear of their hands" {
-  for_each_play_screen(each(0..3), (player, plain) => {
+  for_each_play_screen(each(0..3), 8, (player, plain) => {
     for who in Diner.all[1..] {
       left = edges[Int(who)]
       expect player.text(19, left, left + 7) != "" and player.text(19, left + 7, left + 8) == ""
@@ -62,7 +63,7 @@ fn expected_choices(plain: Model, who: Diner) -> List<Text> {
 }
 
 test "a rival's card lists their own last three pieces, with their toppings and widths" {
-  for_each_play_screen(each(0..3), (player, plain) => {
+  for_each_play_screen(each(0..3), each(lengths), (player, plain) => {
     for who in Diner.all[1..] {
       expected = expected_choices(plain, who)
       for at in 0..3 {
@@ -70,6 +71,14 @@ test "a rival's card lists their own last three pieces, with their toppings and 
       }
     }
   })
+}
+
+test "pieces 11, 10 and 9 line up on the cards" {
+  var player = Player.new(1, 12)
+  for _ in 0..11 { player.sit_out_pancake() }
+  for left in edges[1..4] {
+    expect [20, 21, 22].map(row => player.text(row, left, left + 5)) == ["#11 ●", "#10 ●", "#9 ●"]
+  }
 }
 
 // The moods and reactions come from the real code, which tells.tests checks.
@@ -98,7 +107,7 @@ fn expected_remark(seated: Rival, serving: Serving, plain: Model) -> Str {
 }
 
 test "a rival's card shows their own fidgeting" {
-  for_each_play_screen(each(0..3), (player, plain) => {
+  for_each_play_screen(each(0..3), 8, (player, plain) => {
     serving = player.state.game.serving()
     for seated in player.state.game.rivals {
       left = edges[Int(seated.who)] + 8

@@ -9,11 +9,9 @@ import ./notebook { Cursor, Notebook }
 import ./paint { faint, run, strong }
 import ./plate
 
-const column_width = 24
-const gap = 3
+const column_spacing = 27
 const heading_row = 2
 const checks_row = 7
-const width_column = 19
 
 const explanation = """
   Beside each piece is the width that your guess would have marked. A piece that
@@ -23,9 +21,10 @@ const explanation = """
 pub fn draw(edit frame: Frame, book: Notebook, cursor: Cursor, servings: [Serving]) {
   frame.put(1, 0, "Notebook", strong)
   paint.put_right(edit frame, paint.columns - 1, 0, [run("Guess your rivals' tastes", faint)])
+  length = servings.size
   for seat, who in notebook.rivals {
-    left = 1 + seat * (column_width + gap)
-    frame.put(left, heading_row, "─".repeat(column_width), faint)
+    left = 1 + seat * column_spacing
+    frame.put(left, heading_row, "─".repeat(column_width(length)), faint)
     frame.put(left, heading_row, "{who.title} ", paint.diner_style(who))
     for at, entry in Entry.all {
       is_chosen = cursor.seat == seat and cursor.entry == entry
@@ -36,12 +35,20 @@ pub fn draw(edit frame: Frame, book: Notebook, cursor: Cursor, servings: [Servin
     draw_checks(edit frame, left, book, who, servings)
   }
 
-  for at, line in explanation.lines() {
-    frame.put(1, count_row(servings.size) + 3 + at, line, faint)
-  }
+  for at, line in explanation.lines() { frame.put(1, explanation_row(length) + at, line, faint) }
 }
 
-fn count_row(length: Int) -> Int { checks_row + length + 1 }
+fn column_width(length: Int) -> Int { 23 + cards.digits(length) }
+
+// The last pancake's pieces are never listed, which leaves a blank row above the count. A long game
+// can't spare it.
+fn count_row(length: Int) -> Int {
+  checks_row + length + if length > 8 { 0 } else { 1 }
+}
+
+fn explanation_row(length: Int) -> Int {
+  min(count_row(length) + 3, paint.rows - explanation.lines().size)
+}
 
 fn entry_title(entry: Entry, is_chosen: Bool) -> Run {
   run("{if is_chosen { ">" } else { " " }} {entry.title.pad_end(7)}", Style { reverse: is_chosen })
@@ -59,6 +66,8 @@ fn entry_value(guessed: Guess, entry: Entry) -> List<Run> {
 
 // This rival's pieces of the finished pancakes, newest first, and how many the guess accounts for.
 fn draw_checks(edit frame: Frame, left: Int, book: Notebook, who: Diner, servings: [Serving]) {
+  length = servings.size
+  width_column = column_width(length) - "Guess".size
   frame.put(left, checks_row, "Pieces taken", faint)
   frame.put(left + width_column, checks_row, "Guess", faint)
   var row = checks_row, counted = 0, matching = 0
@@ -68,19 +77,19 @@ fn draw_checks(edit frame: Frame, left: Int, book: Notebook, who: Diner, serving
       else panic("every diner gets a piece")
     piece = serving.round.pieces[place]
     row += 1
-    frame.put_row(left, row, cards.choice_line(number, serving.cake, piece))
+    frame.put_row(left, row, cards.choice_line(number, length, serving.cake, piece))
 
     width = book.marked_width(serving, place) else continue
     is_match = width == piece.to - piece.from
     frame.put(left + width_column, row, "↔{width}", paint.usual)
     counted += 1
     if is_match {
-      frame.put(left + column_width - 1, row, "✓", strong)
+      frame.put(left + column_width(length) - 1, row, "✓", strong)
       matching += 1
     }
   }
 
   if counted > 0 {
-    frame.put(left, count_row(servings.size), "{matching} of {counted} match", strong)
+    frame.put(left, count_row(length), "{matching} of {counted} match", strong)
   }
 }

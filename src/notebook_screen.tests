@@ -1,6 +1,6 @@
 // These tests are about the notebook's keys, and what it shows.
 import ./model { Model }
-import ./player { Player, down_key, left_key, play_along, right_key, started, up_key }
+import ./player { Player, down_key, left_key, lengths, play_along, right_key, started, up_key }
 
 // This rival's three entries, with a > before the one that's chosen.
 fn Player.entries(self, who: Diner) -> List<Text> {
@@ -99,15 +99,17 @@ test "g does nothing while the knife glides or rests, in a pause, or in the help
 }
 
 test "g works until the last pancake's knife has started" {
-  var player = Player.new(1)
-  for _ in 0..7 { player.sit_out_pancake() }
+  length = each(lengths)
+  var player = Player.new(1, length)
+  for _ in 0..length - 1 { player.sit_out_pancake() }
   for keys in ["", left_key] {
     var reader = copy player
     reader.press("{keys}g")
     expect reader.is_in_notebook()
   }
 
-  // These go through table 8, table 7, the final scores, and the same tables from there.
+  // These go through the last table, the one before, the final scores, and the same tables from
+  // there.
   player.press("\r")
   player.wait_for_end()
   for keys in ["", left_key, "\r", left_key, left_key] {
@@ -116,9 +118,17 @@ test "g works until the last pancake's knife has started" {
   }
 }
 
+fn Player.row_of_counts(self) -> Int {
+  match @state.game.length {
+    4 => 12
+    8 => 16
+    else => 19
+  }
+}
+
 // The rows for this rival's pieces that have anything in them.
 fn Player.checks(self, who: Diner) -> List<Text> {
-  List.filled_by(8, at => @notebook_line(who, 8 + at)).filter(line => line != "")
+  List.filled_by(@row_of_counts() - 8, at => @notebook_line(who, 8 + at)).filter(line => line != "")
 }
 
 // Those rows from each piece's size on.
@@ -126,7 +136,7 @@ fn Player.widths(self, who: Diner) -> List<Text> {
   @checks(who).map(line => line.words().list()[4..].join(" "))
 }
 
-fn Player.match_count(self, who: Diner) -> Text { @notebook_line(who, 16) }
+fn Player.match_count(self, who: Diner) -> Text { @notebook_line(who, @row_of_counts()) }
 
 fn expected_checks(plain: Model, who: Diner) -> List<Text> {
   var lines = List<Text>()
@@ -147,8 +157,9 @@ fn expected_checks(plain: Model, who: Diner) -> List<Text> {
 }
 
 test "the notebook lists every piece, with just the widths and counts that your guesses give" {
-  play_along(each(0..5), 8, (scene, player, plain) => {
+  play_along(each(0..5), each(lengths), (scene, player, plain) => {
     if scene != :notebook { return }
+    expect explanation.lines().all(line => player.screen.contains(line))
     for who in Diner.all[1..] {
       expected = expected_checks(plain, who)
       counted = expected.count(line => line.count("↔") == 2)
@@ -161,6 +172,25 @@ test "the notebook lists every piece, with just the widths and counts that your 
       expect plain.notes[Int(who)] != plain.truth(who) or matching == counted
     }
   })
+}
+
+test "before the twelfth pancake, eleven pieces fit with their widths and the count" {
+  var player = Player.new(1, 12), plain = Model.new(player.state.game)
+  for number in 0..11 {
+    if number > 0 { plain.serve_next() }
+    while not plain.waiting().is_empty() { plain.tick(false) }
+    player.sit_out_pancake()
+  }
+
+  player.write_truth()
+  player.press("g")
+  for who in Diner.all[1..] {
+    plain.notes[Int(who)] = plain.truth(who)
+    lines = player.checks(who)
+    expect lines == expected_checks(plain, who)
+    expect lines[0].starts_with("#11 ") and lines[10].starts_with("#1 ")
+    expect player.match_count(who) == "11 of 11 match"
+  }
 }
 
 test "the widths and the count change as you edit, and a wrong guess may match too" {
