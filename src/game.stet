@@ -6,12 +6,13 @@ import ./rival { Hunger, Rival }
 import ./round { Piece, Round }
 import ./taste { Taste }
 
-// How many pancakes a game has. The lead in ties moves on a seat with each, so with any other
-// number, some diners would lead more often than others.
-pub type Length = Int where it is 4 | 8 | 12
-
-pub const usual_length: Length = 8
 const max_length = 12
+
+// How many pancakes a game has. The lead in ties moves on a seat with each, so it has to go all the
+// way round the four diners.
+pub type Length = Int
+  where 4 <= it <= max_length, "has to be 4, 8 or 12",
+    it % 4 == 0, "has to be 4, 8 or 12, so that everyone is first for ties equally often"
 
 // With these, a player who never calls seldom wins, and one who reads the rivals usually does.
 pub const hungers: [Hunger; 3] = [105, 115, 125]

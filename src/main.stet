@@ -1,4 +1,4 @@
-// saywhen [--seed N]
+// saywhen [--seed N] [--pancakes N]
 //
 // Plays Say When to Cut on the terminal, until the player quits.
 import cli
@@ -13,10 +13,11 @@ import ./view
 
 // Call "When!" on a moving knife, before your rivals claim the piece of pancake.
 data Options {
-  seed: Int?,  // the same number serves the same diners and pancakes
+  seed: Int?,                 // the same number serves the same diners and pancakes
+  pancakes: game.Length = 8,  // how many pancakes a game has: 4, 8 or 12
 }
 
-Options is cli.Cli { seed as "--seed N" }
+Options is cli.Cli { seed as "--seed N", pancakes as "--pancakes N" }
 
 // How long the program has to finish after a signal such as SIGTERM.
 const time_to_stop = 5s
@@ -37,7 +38,7 @@ fn run_on_screen(app: App) -> ui.Ending {
 
 fn main() -> u8 {
   options = cli.read<Options>("saywhen") catch e { return cli.report(e) }
-  app = App.new(options.seed else Random.below(Int.max_value()), game.usual_length)
+  app = App.new(options.seed else Random.below(Int.max_value()), options.pancakes)
   ending = run_on_screen(app) catch e {
     return io.report(1, "saywhen: can't use the terminal: {e}")
   }

@@ -2,6 +2,7 @@
 import sockets { FakeSignals }
 import system { FakeEnv, FakeLog, FakeStdin, FakeStdout }
 import unix { FakeTerminal }
+import extra/tui
 
 with Env = FakeEnv.new(),
   Log = FakeLog.new(),
@@ -62,4 +63,59 @@ test "a seed has to be a number" {
   run_as_written()
   Env.arguments = ["--seed", "x"]
   expect main() == 2
+}
+
+test "a game is as long as --pancakes says, before or after --seed or alone, and otherwise eight" {
+  run_as_written()
+  (arguments, length) = each(
+    ("", 8),
+    ("--seed 1", 8),
+    ("--pancakes 12", 12),
+    ("--seed 1 --pancakes 4", 4),
+    ("--pancakes 4 --seed 2", 4),
+    ("--pancakes 8 --seed 2", 8),
+  )
+
+  Env.arguments = arguments.words().map(word => Text(word))
+  Stdin.after(1s, "q")
+  expect main() == 0
+
+  // This is what was drawn before the program left its own screen.
+  var screen = tui.Pane.new(80, 24, 0)
+  _ = screen.push(Stdout.out.cut_bytes("\x1b[?1049l").0)
+  expect screen.frame(0).text().contains("The most points after {length} pancakes wins.")
+}
+
+// Returns what's said about the length that follows --pancakes.
+fn refusal(length: Str) -> Text {
+  Env.arguments = "--pancakes {length}".words().map(word => Text(word))
+  expect main() == 2 and Stdout.out.is_empty() and Log.lines.size == 1
+  Text(Log.lines[0])
+}
+
+test "a length that can't be used gets one line that says why, and nothing is drawn" {
+  run_as_written()
+  (length, why) = each(
+    ("0", "has to be 4, 8 or 12"),
+    ("-4", "has to be 4, 8 or 12"),
+    ("16", "has to be 4, 8 or 12"),
+    ("four", "has to be an integer"),
+    ("", "needs a value"),
+  )
+
+  expect refusal(length).contains(why)
+}
+
+test "a length that would have some diners lead ties more often than others is refused" {
+  run_as_written()
+  expect refusal("{each(1, 2, 3, 5, 6, 7, 9, 10, 11)}").contains("has to be 4, 8 or 12")
+}
+
+test "--help lists --pancakes" {
+  _ = cli.parse<Options>("saywhen", ["--help"]) catch e {
+    expect e.help.any(line => line.contains("--pancakes N"))
+    return
+  }
+
+  panic("it gave no help")
 }
