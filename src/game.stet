@@ -83,7 +83,12 @@ pub fn Game.new(edit rng: Rng, length: Length) -> Game {
 // The pancake that's on the table.
 pub fn Game.serving(self) -> read Serving { @servings[@number] }
 
-pub fn Game.is_over(self) -> Bool { @number == @length - 1 and @serving().round.is_over() }
+pub fn Game.is_over(self) -> Bool {
+  // A game is over as soon as it has shared out as many pancakes as it says it has, and no sooner.
+  claim result == (@servings.count(serving => serving.round.is_over()) == @length)
+
+  @number == @length - 1 and @serving().round.is_over()
+}
 
 pub fn Game.taste_of(self, who: Diner) -> Taste {
   claim if who == :you { result == @your_taste }
@@ -196,6 +201,20 @@ pub proof fn rivals_ignore_your_taste(game: Game, other: Taste, are_you_calling:
     == game.callers(game.serving(), are_you_calling)
   claim after_tick(Game { ..game, your_taste: other }, are_you_calling)
     == after_tick(game, are_you_calling)
+}
+
+// With the same diners at the same pancake, a tick ends the same way and a piece gets the same
+// points, however long each game is.
+pub proof fn play_ignores_length(game: Game, other: Game, are_you_calling: Bool) {
+  require game.your_taste == other.your_taste and game.rivals == other.rivals
+  require game.serving() == other.serving() and not game.serving().round.is_over()
+  claim if after_tick(game, are_you_calling) returns these {
+    if after_tick(other, are_you_calling) returns those {
+      these[game.number] == those[other.number]
+    }
+  }
+
+  claim every who: Diner { game.taste_of(who) == other.taste_of(who) }
 }
 
 // A rival can't pounce on your call: they call, or don't, just as if you'd kept quiet.
