@@ -68,6 +68,7 @@ spec fn can_call(current: Game, phase: Phase) -> Bool {
 
 pub fn App.new(seed: Int, length: Length) -> App {
   claim result.game.length == length and result.game.number == 0
+  claim result.game == game.first_game(seed, length)
 
   var rng = random.new(seed)
   first = Game.new(edit rng, length)

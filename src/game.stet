@@ -62,6 +62,34 @@ pub fn Game.new(edit rng: Rng, length: Length) -> Game {
   claim result.number == 0 and result.length == length
   claim every number, serving in result.servings { serving.round == Round.new(number) }
 
+  // The diners are dealt first and then each pancake in turn, so none of them depends on the
+  // length.
+  spec diners = diners_from(old rng)
+  claim result.your_taste == diners.0 and result.rivals == diners.1
+  claim every number, serving in result.servings {
+    nth_cake_from(diners.2, number)?.0 == serving.cake
+  }
+
+  (your_taste, rivals) = deal_diners(edit rng)
+  spec first = rng
+  var servings = List<Serving>()
+  for number in 0..length {
+    invariant if number == 0 {
+      identical(rng, first)
+    } else {
+      nth_cake_from(first, number - 1) is some(latest) and identical(rng, latest.1)
+    }
+
+    invariant every at, serving in servings { nth_cake_from(first, at)?.0 == serving.cake }
+
+    servings.push(Serving { cake: pancake.bake(edit rng), round: Round.new(number) })
+  }
+
+  Game { your_taste, rivals, length, servings }
+}
+
+// Your taste, and the rivals.
+fn deal_diners(edit rng: Rng) -> (Taste, List<Rival>) {
   tastes = taste.shuffled(edit rng)
   var dealt = copy hungers
   rng.shuffle(edit dealt)
@@ -71,13 +99,41 @@ pub fn Game.new(edit rng: Rng, length: Length) -> Game {
     Rival { who: :pip, taste: tastes[3], hunger: dealt[2] },
   ]
 
-  // The pancakes are dealt last, so that the length makes no difference to what comes before.
-  var servings = List<Serving>()
-  for number in 0..length {
-    servings.push(Serving { cake: pancake.bake(edit rng), round: Round.new(number) })
-  }
+  (tastes[0], rivals)
+}
 
-  Game { your_taste: tastes[0], rivals, length, servings }
+// These four are for claims, which can't call a function that edits. The first three also return
+// the generator as it's left.
+fn diners_from(rng: Rng) -> (Taste, List<Rival>, Rng) {
+  var own = copy rng
+  (your_taste, rivals) = deal_diners(edit own)
+  (your_taste, rivals, own)
+}
+
+// It's optional so that a proof needn't show that baking returns.
+fn cake_from(rng: Rng) -> (Pancake, Rng)? {
+  var own = copy rng
+  cake = pancake.bake(edit own)
+  (cake, own)
+}
+
+spec fn nth_cake_from(rng: Rng, number: Int) -> (Pancake, Rng)? {
+  if number <= 0 { cake_from(rng) } else { cake_from((try nth_cake_from(rng, number - 1)).1) }
+}
+
+pub fn first_game(seed: Int, length: Length) -> Game {
+  var rng = random.new(seed)
+  Game.new(edit rng, length)
+}
+
+// A seed deals the same diners and pancakes, as far as the shorter game goes.
+pub proof fn deal_ignores_length(seed: Int, shorter: Length, longer: Length) {
+  require shorter <= longer
+
+  spec short = first_game(seed, shorter)
+  spec long = first_game(seed, longer)
+  claim short.your_taste == long.your_taste and short.rivals == long.rivals
+  claim every number, serving in short.servings { serving == long.servings[number] }
 }
 
 // The pancake that's on the table.
