@@ -4,7 +4,7 @@ A terminal game. A knife glides across a pancake scattered with berries, butter 
 Call first, and you take everything behind the blade and leave the round. Wait, and your piece grows,
 unless one of three rivals with different tastes claims it. Watch them fidget, and study their past
 pieces and the table after each pancake. A whole pancake is worth 100 points to each diner, and the
-most points after eight pancakes wins.
+most points after the last pancake wins.
 
 Write down what you think each rival loves and likes, and their margin, in the notebook. It checks
 your guesses against their past pieces, and their initials above the pancake mark where they'll call
@@ -13,7 +13,8 @@ even share of what's left plus 15% of that share.
 
     stet build
     tmp/main
-    tmp/main --seed 7    # the same diners and pancakes every time
+    tmp/main --seed 7        # the same diners and pancakes every time
+    tmp/main --pancakes 4    # a game of 4, 8 or 12 pancakes, and otherwise 8
 
 It needs a UTF-8 terminal of at least 80 by 24, and can be played without color (`NO_COLOR=1`).
 
@@ -30,6 +31,8 @@ It needs a UTF-8 terminal of at least 80 by 24, and can be played without color 
 | q | Quit |
 
 ## Limits
+- A game has 4, 8 or 12 pancakes, so that each of the four diners is first for ties equally often.
+  Any other length is refused.
 - The knife doesn't wait for a terminal that has stopped drawing, as over a bad connection. It moves
   on behind the frozen screen, which can cost you your call.
 - If the program is held up in the half millisecond or so between a tick and drawing it, a call made
@@ -47,9 +50,14 @@ The proofs are about the game's state. They stop short of the keys and the scree
   again. None is taken while the knife rests, or while nothing is behind the blade.
 - The pancakes are served in turn, and the game doesn't go on to a table or the final scores early.
   Leaving a table serves the next pancake with the knife waiting, or after the last, ends the game.
+- A game has just as many pancakes as its length, and is over just when they've all been shared out.
+  A new game is as long as the one before.
+- A seed's first game has the same diners and pancakes whatever its length, as far as the shorter
+  game goes. The length makes no difference to how a tick ends, or to a piece's points.
 - A table is only ever open for a finished pancake, and opening one changes nothing in the game. If
   you looked back from a waiting knife, leaving returns you to it with nothing changed.
-- Priority moves on a seat with each pancake, so everyone has every place in it equally often.
+- Priority moves on a seat with each pancake, so everyone has every place in it equally often,
+  in a game of any length that's allowed.
 - A tick ends the same way whatever your tastes are, and nobody's tastes change during a game.
 - Short of the far rim, a rival calls just when there's a piece that has reached an even share of
   what remains, plus their margin, by their own tastes. So they never call for less than an even
@@ -84,6 +92,9 @@ These take a piece's worth as the code adds it up. That it's 8, 3, 1 or 0 a cell
   who gets what. Also the knife's pace, and that it waits in a pause, the help or a small window.
 - What happens when the program is held up: that a wait starts again just once, that the ticks keep
   coming, and that a waiting key acts on the screen that was showing.
+- Reading `--pancakes`, and that the help, the headings, the notebook and the final scores fit a game
+  of each length. Also that a long game's pancakes all differ, and that one seed's first three games
+  of eight still end with the scores that they always have.
 - Scattering the toppings, and dealing the tastes and the margins.
 - The fidgeting, the best call that's shown under the table, and that it takes judgment to win.
 
