@@ -39,45 +39,58 @@ It needs a UTF-8 terminal of at least 80 by 24, and can be played without color 
   during that hold-up is for the column that it was about to draw.
 
 ## What's proved
-The proofs are about the game's state. They stop short of the keys and the screen.
+A *tick* is one beat of the knife, on which it either moves a column or cuts.
+
+All of these rules have the same two gaps. They're about the game's state, and stop short of the
+keys, the screen and the clock, including the code that replays a tick when a key was waiting for it.
+And they take a piece's worth as the code adds it up: that it's 8, 3, 1 or 0 a cell is only tested.
+
+Cutting:
 - When a pancake is finished, every cell has gone to exactly one diner, and every diner has exactly
   one piece.
-- On a tick with something behind the blade, the caller who is first in priority takes just that,
+- Of those who call on a tick, the first in the order for ties takes just what's behind the blade,
   and leaves. If nobody calls, the knife moves one column, up to the far rim. Every tick brings the
   end of the pancake nearer.
 - No piece is forced on you while there's pancake ahead and two rivals are still in.
 - A call of yours counts for the next tick and no other, so if you lose a tie you have to call
-  again. None is taken while the knife rests, or while nothing is behind the blade.
-- The pancakes are served in turn, and the game doesn't go on to a table or the final scores early.
-  Leaving a table serves the next pancake with the knife waiting, or after the last, ends the game.
-- A game has just as many pancakes as its length, and is over just when they've all been shared out.
-  A new game is as long as the one before.
-- A seed's first game has the same diners and pancakes whatever its length, as far as the shorter
-  game goes. The length makes no difference to how a tick ends, or to a piece's points.
-- A table is only ever open for a finished pancake, and opening one changes nothing in the game. If
-  you looked back from a waiting knife, leaving returns you to it with nothing changed.
-- Priority moves on a seat with each pancake, so everyone has every place in it equally often,
-  in a game of any length that's allowed.
-- A tick ends the same way whatever your tastes are, and nobody's tastes change during a game.
-- Short of the far rim, a rival calls just when there's a piece that has reached an even share of
-  what remains, plus their margin, by their own tastes. So they never call for less than an even
-  share, and always call by the time it's twice that. Your calling on that tick doesn't sway them.
-- The running total at a cut is the nearest whole point to its exact share of the pancake's worth,
-  with a half going up. A piece's points are the difference between its cuts, and are less than one
-  from its exact share. The four pieces of a finished pancake add up to 100 for every diner.
+  again. You can't call while the knife rests after a cut, or while nothing is behind the blade.
+- The order for ties moves on a seat with each pancake. In a game of 4, 8 or 12, everyone starts in
+  every place in it equally often.
+
+Rivals:
+- Your tastes make no difference to who calls or who gets what, and nobody's tastes change during a
+  game.
+- Short of the far rim, a rival calls just when the piece behind the blade is worth, to them, an even
+  share of what remains plus their margin. So they never call for less than an even share, and never
+  let two even shares go by. Your calling on the same tick doesn't sway them.
+
+Points:
+- A piece's points are less than one from its exact share of the pancake's worth, and a finished
+  pancake's four pieces add up to 100 for every diner.
+- It's the running total at each cut that's rounded, to the nearest point with a half going up. A
+  piece gets the difference between its two cuts.
 - A diner's score is the points for their own pieces of the finished pancakes, by their own tastes,
   and the winners are just those with the highest score.
-- Every column of a baked pancake starts with a plain cell.
-- A diner has a mark just when they're a rival who's still in, there's pancake left after the last
-  cut, and you've guessed their loves. It's at the earliest call of any tastes and margin that fit
-  your guess, from the last cut and with the diners now left, so nobody's real tastes come into it.
+- A pancake's top edge is always plain, so it's never covered in a topping that someone loathes.
+
+A whole game:
+- A game has just as many pancakes as it was started with, served in turn. It's over when they've all
+  been shared out, and the final scores come no sooner. A new game is as long as the one before.
+- A seed's first game has the same diners and pancakes whatever its length, as far as the shorter
+  game goes. The length makes no difference to who gets a piece, or to its points.
+- A table is only ever open for a finished pancake, and opening one changes nothing in the game.
+- Leaving a table serves the next pancake with the knife waiting, or after the last, ends the game.
+  But if you looked back from a waiting knife, you return to it with nothing changed.
+
+The notebook:
+- A rival has a mark just when they're still in, there's pancake left after the last cut, and you've
+  guessed their loves. It's at the earliest call that fits your guess, from the last cut and with the
+  diners now left. Nobody's real tastes come into it.
 - If none of your guesses about a rival is wrong, they never call before their mark. If all three
   are right, they call as soon as the marked column is behind the blade.
-- Opening the notebook, writing in it and closing it change nothing else, and a tick doesn't depend
-  on what's in it. It's only open while a knife waits or over a table, before the game is over. Only
-  stepping an entry or a new game changes your guesses.
-
-These take a piece's worth as the code adds it up. That it's 8, 3, 1 or 0 a cell is only tested.
+- Opening the notebook, writing in it and closing it change nothing else, and your guesses make no
+  difference to who gets what. They change only when you change an entry or start a new game.
+- The notebook is only open while a knife waits to start or over a table, before the game is over.
 
 ## What's only tested
 - Everything on the screen. Tests play whole games by the keys beside a plain model of the rules,
