@@ -1,5 +1,39 @@
 # Reviews
 
+## 2027-01-09, second review, at 175ca37
+One more bug, in the colors. The code hasn't changed since the review below, so its Ctrl-Z bug and
+its two questions for the owner are still open.
+
+### Bug: butter is invisible on a terminal with no bright backgrounds, such as the Linux console
+- **Input:** Run `TERM=linux tmp/main --seed 1` on such a terminal, and press Enter. To get one, start
+  `TERM=linux tmux -u` in a window of at least 80 by 25, and run that command inside it.
+- **Right answer:** The butter can be seen, as the berries and the burnt patches can. SPEC.md has
+  the player judge a pancake by its three toppings. README.md asks only for a UTF-8 terminal, and
+  says that nothing is drawn in the color behind it, "even on a terminal with just 16".
+- **What it did:** It drew butter as yellow on bright yellow (SGR 33 on 103), which reached the
+  screen as yellow on yellow (33 on 43), the batter's color too. All 36 butter cells were just holes
+  in the dots, and the ■ was blank under "Your tastes" and in the help's legend. The notebook and
+  the guess on a rival's card send the same two colors.
+- It was seen in tmux's output, since there was no real console to try. For that, `man console_codes`
+  says of 100 to 107: "same as 40..47 (bright not supported)". It's the same with `TERM=screen`
+  inside a tmux that was started with `TERM=xterm`. With `NO_COLOR=1`, or 256 colors, butter shows.
+
+### What was tried
+All of it was in the built program, on a pseudo-terminal, and nothing else was wrong.
+- Six values of `TERM`, and tmux on terminals of 8 and 256 colors, reading the colors of each mark.
+  Also `LANG=C`, no `TERM`, and standard input or output closed or piped.
+- Three games of eight in a row for each of 12 seeds, beside a build from before the ticket
+  (89334ed). Every fresh pancake, table and final screen had the same text.
+- 300 games of four, taking one column of each pancake. Every table and score added up, and the
+  right winners were named, including four shared wins.
+- About 500 calls during a first or second stall, ending from 10 ms before the tick to 400 ms after.
+  Ahead of Space were clicks, 300 turns of the wheel, a paste, a held key, Ctrl-L, a resize, a pause
+  or the help. Each took the piece on the screen. (Esc just before Space is read as Alt-Space, and
+  doesn't call.)
+- After Ctrl-Z: `bg`, `kill %1`, a hangup, leaving the shell, and resizing before `fg`.
+- The gap in rule 6, by stopping the program at 50 µs steps around a tick. It's there as described,
+  and the call got one column more. It lasts about 0.6 ms at 80 by 24, and about 1 ms at 300 by 100.
+
 ## 2027-01-09, at 20d2d47
 One small bug, in the knife's timing. None in who gets what, the points or the notebook.
 
