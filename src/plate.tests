@@ -85,6 +85,42 @@ test "butter can be seen on a terminal with 16 colors" {
   expect style.color != style.background
 }
 
+// A bright color as its plain one.
+table dulled(color: Color) -> Color {
+  :numbered(8)  => :black
+  :numbered(9)  => :red
+  :numbered(10) => :green
+  :numbered(11) => :yellow
+  :numbered(12) => :blue
+  :numbered(13) => :magenta
+  :numbered(14) => :cyan
+  :numbered(15) => :white
+  else          => color
+}
+
+// How many of the ■ on this player's screen can be seen with no bright backgrounds.
+fn visible_butter(take player: Player) -> Int {
+  runs = player.render().runs().flat_map(row => as_shown(row, :ansi16))
+  runs
+    .filter(run => run.style.color != dulled(run.style.background))
+    .sum(run => run.text.count("■"))
+}
+
+test "butter can be seen on a terminal with no bright backgrounds" {
+  var player = Player.new(1)
+  expect visible_butter(player) == 36 + 1  // The one is under "Your tastes".
+
+  // The help has the legend, and an example of a guess.
+  player.press("?")
+  expect visible_butter(player) == 2
+  player.press("?g  ")
+  expect player.text(3).contains("Loves ■ butter") and visible_butter(player) == 1
+
+  // The guess is now on Mabel's card.
+  player.press("g")
+  expect visible_butter(player) == 36 + 2
+}
+
 test "whatever colors a terminal has, nothing on any screen is drawn in the color behind it" {
   set_time_limit(120s)
   palette = each(ColorSupport.all)
