@@ -73,16 +73,15 @@ test "each topping has colors of its own, on the pancake and in the legend alike
   }
 }
 
-// These runs as a terminal with this palette shows them.
-fn as_shown(runs: [Run], palette: ColorSupport) -> List<Run> {
-  var terminal = tui.Pane.new(80, 1, 0)
-  _ = terminal.push(tui.format_runs(runs, palette))
-  terminal.row(0)
-}
-
-test "butter can be seen on a terminal with 16 colors" {
-  style = as_shown([swatch(:butter)], :ansi16)[0].style
-  expect style.color != style.background
+// Each kind of terminal, with the colors that it's sent and the bright ones that it can show.
+table Terminal   | palette: ColorSupport | has_bright_text: Bool | has_bright_backgrounds: Bool {
+  unstyled       | :plain                | false                 | false
+  colorless      | :no_color             | false                 | false
+  eight_colors   | :ansi16               | false                 | false
+  linux_console  | :ansi16               | true                  | false
+  sixteen_colors | :ansi16               | true                  | true
+  indexed_colors | :ansi256              | true                  | true
+  true_color     | :true_color           | true                  | true
 }
 
 // A bright color as its plain one.
@@ -98,54 +97,92 @@ table dulled(color: Color) -> Color {
   else          => color
 }
 
-// How many of the ■ on this player's screen can be seen with no bright backgrounds.
-fn visible_butter(take player: Player) -> Int {
-  runs = player.render().runs().flat_map(row => as_shown(row, :ansi16))
-  runs
-    .filter(run => run.style.color != dulled(run.style.background))
-    .sum(run => run.text.count("■"))
+// These runs as this terminal shows them.
+fn as_shown(runs: [Run], terminal: Terminal) -> List<Run> {
+  var pane = tui.Pane.new(80, 1, 0)
+  _ = pane.push(tui.format_runs(runs, terminal.palette))
+  var shown = pane.row(0)
+  for edit run in shown {
+    if not terminal.has_bright_text { run.style.color = dulled(run.style.color) }
+    if not terminal.has_bright_backgrounds { run.style.background = dulled(run.style.background) }
+  }
+
+  shown
+}
+
+// The usual colors may be white on black, or black on white.
+fn can_be_seen(style: Style) -> Bool {
+  match (style.color, style.background) {
+    (:usual, :usual) => true
+    (:usual, other) | (other, :usual) => other is not :black | :white
+    (color, background) => color != background
+  }
+}
+
+// What's on this player's screen, and can be seen on this terminal.
+fn visible_text(take player: Player, terminal: Terminal) -> Text {
+  runs = player.render().runs().flat_map(row => as_shown(row, terminal))
+  runs.filter(run => can_be_seen(run.style)).map(run => run.text).join("")
+}
+
+test "butter can be seen on a terminal with 16 colors" {
+  style = as_shown([swatch(:butter)], :sixteen_colors)[0].style
+  expect style.color != style.background
 }
 
 test "butter can be seen on a terminal with no bright backgrounds" {
+  terminal = each(Terminal.linux_console, :eight_colors)
   var player = Player.new(1)
-  expect visible_butter(player) == 36 + 1  // The one is under "Your tastes".
+  expect visible_text(player, terminal).count("■") == 36 + 1  // The one is under "Your tastes".
 
   // The help has the legend, and an example of a guess.
   player.press("?")
-  expect visible_butter(player) == 2
+  expect visible_text(player, terminal).count("■") == 2
   player.press("?g  ")
-  expect player.text(3).contains("Loves ■ butter") and visible_butter(player) == 1
+  expect visible_text(player, terminal).contains("■ butter")
 
   // The guess is now on Mabel's card.
   player.press("g")
-  expect visible_butter(player) == 36 + 2
+  expect visible_text(player, terminal).count("■") == 36 + 2
 }
 
-test "whatever colors a terminal has, nothing on any screen is drawn in the color behind it" {
+fn expect_all_visible(player: Player, terminal: Terminal) {
+  expect visible_text(player, terminal).words().list() == player.screen.words().list()
+}
+
+test "whatever colors a terminal has, all that's drawn on every screen can be seen" {
   set_time_limit(120s)
-  palette = each(ColorSupport.all)
-  var reader = Player.new(1)
-  reader.press("?")
-  expect hidden_text(reader, palette) == ""
-  play_along(1, 8, (_, player, _) => { expect hidden_text(player, palette) == "" })
-}
+  terminal = each(Terminal.all)
+  play_along(1, 8, (_, player, _) => expect_all_visible(player, terminal))
 
-// What's on this player's screen, but can't be seen with this palette.
-fn hidden_text(take player: Player, palette: ColorSupport) -> Text {
-  var hidden = ""
-  for row in player.render().runs() {
-    for run in as_shown(row, palette) {
-      if run.style.color != :usual and run.style.color == run.style.background {
-        hidden.add(run.text.trim())
-      }
-    }
+  // That game had no pause, no help and no small window.
+  var player = started(1)
+  for key in ["p", "?"] {
+    player.press(key)
+    expect_all_visible(player, terminal)
   }
 
-  hidden
+  player.session.resize((79, 24))
+  player.look()
+  expect_all_visible(player, terminal)
+}
+
+fn colors_of(cell: Cell, terminal: Terminal) -> (Color, Color) {
+  style = as_shown([swatch(cell)], terminal)[0].style
+  (style.color, style.background)
+}
+
+fn color_terminals() -> List<Terminal> {
+  Terminal.all.filter(terminal => terminal.palette is not :plain | :no_color)
 }
 
 test "no two toppings come out in the same colors on a terminal that has any" {
-  palette = each(ColorSupport.ansi16, :ansi256, :true_color)
-  styles = Cell.all.map(cell => as_shown([swatch(cell)], palette)[0].style)
-  expect styles.all(style => styles.count(other => other == style) == 1)
+  terminal = each(color_terminals())
+  pairs = Cell.all.map(cell => colors_of(cell, terminal))
+  expect pairs.all(pair => pairs.count(other => other == pair) == 1)
+}
+
+test "butter stands out from the batter on a terminal that has any" {
+  terminal = each(color_terminals())
+  expect colors_of(:butter, terminal).1 != colors_of(:plain, terminal).1
 }
