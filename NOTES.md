@@ -31,6 +31,8 @@
     come after the last of them and no sooner.
 12. In a seed's first game, the same calls on a pancake get the same pieces and points, however long
     the game is.
+13. Everything that's drawn, on every screen, can be seen, whether my terminal has no colors, 8, 16
+    or more.
 
 ## Other rules
 - A game has 4, 8 or 12 pancakes, as `--pancakes` says, and eight without it. A new game is as long
@@ -41,6 +43,8 @@
   length as well as the seed.
 - A cell is worth 8 to a diner who loves its topping, 3 if they like it, 0 if they loathe it, and 1
   if it's plain. No two diners have the same tastes, and someone may well love the burnt patches.
+- Each kind of cell has its own mark, and its own pair of colors on any terminal that has colors, even
+  one with no bright ones. Butter is gold on cream, or yellow on white with 16 colors or 8.
 - A rival calls once the piece is worth an even share of what remains, plus 5%, 15% or 25% of that
   share. Each game deals those three margins at random. A rival who loathes all that remains calls
   at once.

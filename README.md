@@ -97,7 +97,8 @@ The notebook:
   src/model.tests. On every tick they compare the picture, the order for ties, the points on offer,
   your tastes, the scores, the rivals' past pieces, your guesses and the marks with it, and then each
   table, the notebook and the final screen. Of the colors, they check only that each topping has its
-  own, and that nothing is drawn in the color behind it, even on a terminal with just 16.
+  own, that butter's background isn't the batter's, and that nothing is drawn in the color behind it.
+  They do so for terminals of 8 colors, 16 and more, and for one with no bright backgrounds.
 - How the notebook's entries step, that a new game blanks them, which mark shows in a shared column,
   and how many entries were right. Also the notebook's widths and counts, and that they give nothing
   away: the code that works them out and draws them isn't given anyone's tastes.

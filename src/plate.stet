@@ -14,6 +14,10 @@ const gap_at_cut = 2
 
 const batter: Color = :numbered(179)
 
+// This is just pale enough to come out as white where there are 16 colors or 8. Any darker, and it
+// would be yellow there, as both the batter and butter's own mark are.
+const cream: Color = :rgb(255, 255, 232)
+
 // Each kind of cell has its own mark, so that the game can be played without color.
 pub table mark(cell: Cell) -> Str {
   :plain  => "·"
@@ -32,7 +36,7 @@ pub table cell_name(cell: Cell) -> Str {
 table cell_style(cell: Cell) -> Style {
   :plain  => Style { color: :numbered(173), background: batter }
   :berry  => Style { color: :numbered(54), background: batter }
-  :butter => Style { color: :numbered(136), background: :numbered(227) }
+  :butter => Style { color: :numbered(136), background: cream }
   :burnt  => Style { color: :numbered(233), background: :numbered(94) }
 }
 
