@@ -22,6 +22,9 @@ pub const right_key = "\x1b[C"
 pub const up_key = "\x1b[A"
 pub const down_key = "\x1b[B"
 
+// The view's clock stands still from Ctrl-Z until `fg`, so after this key the player is back.
+pub const ctrl_z = "\x1a"
+
 pub data Player { state: App, timing: Pace = Pace.new(), session: ui.Session, screen: Text = "" }
 
 // A player who has read the help, and is looking at the first pancake.
@@ -36,6 +39,9 @@ pub fn Player.render(edit self) -> Frame {
   edit timing = @timing
   @session.render((edit provider) => with ui.View = edit provider {
     view.show(edit state, edit timing)
+
+    // This stands in for the library's stop at Ctrl-Z, after which a Session would take no more keys.
+    _ = ui.is_pressed(:char('z'), mods: :ctrl)
   })
 }
 
