@@ -32,6 +32,27 @@ test "the terminal is put back after SIGTERM" {
   expect Terminal.mode is :normal and Signals.exit_signal == :term
 }
 
+test "Ctrl-Z stops the program from every screen, and in a window that's too small" {
+  run_as_written()
+  Env.arguments = ["--seed", "1", "--pancakes", "4"]
+  (keys, columns) = each(
+    ("", 80),
+    ("", 79),
+    ("\r", 80),
+    ("\rg", 80),
+    ("\r\r", 80),
+    ("\r\rp", 80),
+    ("\r\r.", 80),
+    ("\r\r.\r\r.\r\r.\r\r.\r", 80),
+  )
+
+  // Each dot is long enough for a pancake to be shared out.
+  Terminal.columns = columns
+  for at, typed in "{keys}\x1a.q".split('.').list() { Stdin.after(1s + 30s * at, typed) }
+  expect main() == 0 and Terminal.mode is :normal
+  expect Terminal.set_input_mode.calls.count(call => call.args.mode == :stopped) == 1
+}
+
 test "it says so if there's no terminal" {
   Terminal.attached = false
   expect main() == 1 and Log.lines.any(line => line.contains("can't use the terminal"))

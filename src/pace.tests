@@ -1,5 +1,5 @@
 // These tests are about Ctrl-Z. Those of the knife's pace and of hold-ups are in view.tests.
-import ./player { Player, ctrl_z, rest, started, tick }
+import ./player { Player, ctrl_z, play_along, rest, shortest_stall, started, tick }
 import ./round
 
 // A player who has just been offered the piece that Otto is about to call for.
@@ -91,4 +91,58 @@ test "a pause outlasts Ctrl-Z" {
   expect player.text(14) == "Paused." and player.round().blade == 17
   player.press("p")
   player.expect_wait(tick)
+}
+
+type Stalls = Int where 0 <= it <= 2
+type Lateness = Int where -1500 <= it <= 100
+type StepNumber = Int where 0 <= it <= 70
+
+data Stop {
+  stalls_before: Stalls,
+  // When the program sees Ctrl-Z, in ms after its next timer. From 0 on, the key is waiting at it.
+  late_by: Lateness,
+  has_stall_after: Bool,
+}
+
+test "whenever Ctrl-Z comes, the screen stays for a whole new wait, and the same calls get the same" (
+  seed: Int,
+  stops: [Stop; 7],
+  call_at: StepNumber,
+) {
+  var player = started(seed), steady = started(seed), steps = 0
+  while steady.state.phase is :gliding | :resting {
+    stop = stops[steps % stops.size]
+    call = if steps == call_at { " " } else { "" }
+    for _ in 0..stop.stalls_before { player.hold_up(500ms) }
+    due = player.session.next_timeout() else panic("no timer is running")
+    player.press_during_stall(call + ctrl_z, max(due + Duration.from_ms(stop.late_by), 1us))
+    steady.press(call)
+    expect player.screen == steady.screen
+
+    // The new wait may start again once, whatever the old one had done.
+    if stop.has_stall_after { player.hold_up(shortest_stall) }
+    player.expect_wait(if steady.state.phase == :resting { rest } else { tick })
+    steady.wait_for_next()
+    expect player.screen == steady.screen and player.state.game == steady.state.game
+    steps += 1
+  }
+}
+
+test "after Ctrl-Z, a wait still starts again just once for hold-ups" {
+  var player = at_ottos_piece()
+  player.press(ctrl_z)
+  for _ in 0..2 { player.hold_up(500ms) }
+  player.run_for(5ms)
+  expect player.text(14) == "Otto called first."
+}
+
+test "Ctrl-Z changes nothing on any screen" {
+  play_along(1, 4, (_, player, _) => {
+    for keys in ["", "p", "?"] {
+      var stayed = copy player, back = copy player
+      stayed.press(keys)
+      back.press(keys + ctrl_z)
+      expect back.screen == stayed.screen and back.state.game == stayed.state.game
+    }
+  })
 }

@@ -40,7 +40,8 @@ pub fn Player.render(edit self) -> Frame {
   @session.render((edit provider) => with ui.View = edit provider {
     view.show(edit state, edit timing)
 
-    // This stands in for the library's stop at Ctrl-Z, after which a Session would take no more keys.
+    // This stands in for the library's stop at Ctrl-Z, after which a Session would take no more
+    // keys.
     _ = ui.is_pressed(:char('z'), mods: :ctrl)
   })
 }
