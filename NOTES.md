@@ -14,10 +14,10 @@
 4. My rivals never see my tastes, and their own don't change during a game.
 5. The table is honest: for every diner the four pieces add up to 100, and each is less than a point
    from its exact share. Each diner scores what their own piece is worth to them.
-6. The knife moves one column a tick until someone calls. However often the program is held up,
-   every pancake comes to an end, and my call is for the piece that was on the screen. I accept one
-   gap: if a hold-up begins in the half millisecond between a tick and its drawing, a call made
-   during it is for the column that was about to be drawn.
+6. The knife moves one column a tick until someone calls. However often the program is held up
+   against my will, every pancake comes to an end, and my call is for the piece that was on the
+   screen. I accept one gap: if a hold-up begins in the half millisecond between a tick and its
+   drawing, a call made during it is for the column that was about to be drawn.
 7. Looking at tables changes nothing in the game, and never shows a table for an unfinished pancake.
 8. The notebook gives nothing away. Until the final scores, the marks, widths and counts depend only
    on my guesses, the pancakes served and the pieces cut, and never on anyone's real tastes or
@@ -33,6 +33,7 @@
     the game is.
 13. Everything that's drawn, on every screen, can be seen, whether my terminal has no colors, 8, 16
     or more.
+14. Ctrl-Z never costs me any time to call in, and never changes who gets what for the same calls.
 
 ## Other rules
 - A game has 4, 8 or 12 pancakes, as `--pancakes` says, and eight without it. A new game is as long
@@ -56,11 +57,12 @@
   that they love or loathe, going by whichever there are more of. A draw is "Mmm!".
 - The knife moves a column every 280 ms. A call counts on the next tick, for the piece on the
   screen, even if there's a pause or a stall in between.
-- If the program is held up for 50 ms or more past a tick or the end of a rest, as by Ctrl-Z or a
-  busy machine, that wait starts again, at most once. If it's held up again, the tick happens or the
-  rest ends. The knife never makes up for lost time.
+- If the program is held up for 50 ms or more past a tick or the end of a rest, as by a signal
+  from outside or a busy machine, that wait starts again, at most once. If it's held up again, the
+  tick happens or the rest ends. The knife never makes up for lost time.
 - Keys that are waiting at a tick or the end of a rest are dealt with first, for the screen that was
-  showing. If one of them pauses, opens the help or skips, that tick or end doesn't happen.
+  showing. If one of them is Ctrl-Z, or pauses, opens the help or skips, that tick or end doesn't
+  happen.
 - The knife doesn't wait for a terminal that has stopped drawing.
 - After a cut, the knife rests for 1.5 s. Space does nothing then, or while nothing is behind the
   blade, so a late call doesn't buy a sliver.
@@ -80,6 +82,9 @@
 - Diners with the same final score share the win.
 - The knife stands still during a pause or the help, and while the window is too small. A new wait
   begins afterward, and may itself start again once.
+- Ctrl-Z hands the terminal to the shell from any screen, and is a pause that ends at `fg`, with no
+  key to press. I come back to just what was on the screen, and a whole wait begins, every time. A
+  call that I'd made still counts, and a pause, the help or the notebook is still there.
 - The notebook opens while the knife waits to start and from any table, until the last pancake's
   knife has started. Leaving it goes back to just where I was, and so does leaving the help from it.
 - Each rival has three entries: loves, likes and margin. All are blank in a new game. Two rivals may

@@ -26,6 +26,7 @@ It needs a UTF-8 terminal of at least 80 by 24, and can be played without color 
 | Left, Right | Look through the finished pancakes' tables. Left opens them while the knife waits to start, and from the final scores |
 | g | Open the notebook, while the knife waits to start or from a table, until the last pancake's knife has started. In it the arrows choose an entry, Space changes it, and Enter or g goes back |
 | p | Pause |
+| Ctrl-Z | Go to the shell. After `fg` the game is as you left it, with a whole tick or rest to come |
 | ? | Show the rules |
 | n | Start a new game, from the final scores |
 | q | Quit |
@@ -106,6 +107,8 @@ The notebook:
   who gets what. Also the knife's pace, and that it waits in a pause, the help or a small window.
 - What happens when the program is held up: that a wait starts again just once, that the ticks keep
   coming, and that a waiting key acts on the screen that was showing.
+- Ctrl-Z: that it stops the program from every screen, that a whole wait follows whenever it comes,
+  and that it doesn't change who gets what. A script tries it once under a real shell.
 - Reading `--pancakes`, and that the help, the headings, the notebook and the final scores fit a game
   of each length. Also that a long game's pancakes all differ, and that one seed's first three games
   of eight still end with the scores that they always have.

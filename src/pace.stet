@@ -57,16 +57,30 @@ pub fn Pace.stop(edit self) {
   if @stage != :started { @begin(:started) }
 }
 
-// A key that comes in the same instant as a step was waiting, and the step hasn't been drawn. For
-// such a key, this takes the step back, calls `press`, and steps again unless that has stopped the
-// knife. For any other, it returns false.
+// Ctrl-Z is a pause that ends at `fg`. The library's timers stand still until then, so the wait
+// that begins here is still whole when the player comes back.
+pub fn Pace.suspend(edit self, edit state: App) {
+  _ = @take_back_unseen_step(edit state)
+  @begin(:started)
+}
+
+// If this key was waiting at a step, this takes the step back, calls `press`, and steps again
+// unless that has stopped the knife. For any other key, it returns false.
 pub fn Pace.put_key_first(edit self, edit state: App, press: fn(edit App)) -> Bool {
+  if not @take_back_unseen_step(edit state) { return false }
+
+  press(edit state)
+  if state.is_knife_running() { @step(edit state) }
+  true
+}
+
+// A key that comes in the same instant as a step was waiting, and the step hasn't been drawn.
+// Returns whether there was such a step to take back.
+fn Pace.take_back_unseen_step(edit self, edit state: App) -> Bool {
   step = @latest.take() else return false
   if step.at != ui.elapsed() { return false }
 
   state = step.before
-  press(edit state)
-  if state.is_knife_running() { @step(edit state) }
   true
 }
 

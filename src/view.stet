@@ -16,6 +16,12 @@ const quit_key: Key = :char('q')
 
 // This runs again after every key or timer, so the state may change only inside a handler.
 pub fn show(edit state: App, edit timing: Pace) {
+  // The key is passed on, so that the library stops the program and hands back the terminal.
+  ui.intercept_keys(event => {
+    if event is :key(:char('z'), :ctrl) { timing.suspend(edit state) }
+    false
+  })
+
   ui.with_size((columns, rows) => {
     if columns < paint.columns or rows <= paint.rows {
       ui.text("The game is waiting for a window of at least {paint.columns} by {paint.rows + 1}.")
