@@ -1,10 +1,11 @@
 # Notes
 
 ## Open questions
-- Do you want lengths other than 4, 8 and 12? You asked for any number of pancakes up to 12, but the
-  lead in ties moves on a seat with each pancake, so only a multiple of four keeps rule 3. In a game
-  of five, you'd lead twice and each rival once. The other lengths are refused until you say that
-  rule 3 may give way, as to "nobody leads more than once more than anyone else".
+- May the batter or its dots change shade for everyone, to keep rule 13 in one more case? If tmux
+  tells the game that there are 256 colors (`TERM=tmux-256color`) on a terminal that has 8, it picks
+  the colors itself, and makes both of those red. Plain cells are then bare batter, though every
+  topping shows. The game can't tell, and the nearest shades that tmux keeps apart are olive or gray.
+  You only said that butter's shade may change, so I've left them.
 
 ## Rules that must always hold
 1. Every cell of a pancake goes to exactly one diner, and every diner gets exactly one piece.

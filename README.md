@@ -34,6 +34,8 @@ It needs a UTF-8 terminal of at least 80 by 24, and can be played without color 
 ## Limits
 - A game has 4, 8 or 12 pancakes, so that each of the four diners is first for ties equally often.
   Any other length is refused.
+- Inside tmux on a terminal of 8 colors, run it with `TERM=linux` or `TERM=screen`. If it's told that
+  there are 256, tmux shows the batter and its dots in the same red. The toppings still show.
 - The knife doesn't wait for a terminal that has stopped drawing, as over a bad connection. It moves
   on behind the frozen screen, which can cost you your call.
 - If the program is held up in the half millisecond or so between a tick and drawing it, a call made
