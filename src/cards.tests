@@ -1,7 +1,7 @@
 // These tests read every screen of whole games, and compare it with the plain model.
 import ./game { Length }
 import ./model { Model, legend }
-import ./player { Player, lengths, play_along }
+import ./player { Player, lengths, play_along, started }
 
 // The first column of each diner's card, and then the edge of the screen.
 const edges = [0, 17, 38, 59, 80]
@@ -118,4 +118,19 @@ test "a rival's card shows their own fidgeting" {
       expect player.text(18, left, left + 11) == expected_caption(seated, serving, plain)
     }
   })
+}
+
+test "each rival has their own hair" {
+  player = Player.new(1)
+  expect edges[1..4].map(left => player.text(17, left, left + 7)) == ["@@@@@", "_|===|_", `\|/`]
+}
+
+test "a drumming rival's hands take turns as the knife moves" {
+  var player = started(1)
+  player.wait_ticks(14)
+  expect player.text(14).starts_with("Behind the blade: 25 ")
+  expect player.card_line(:otto, 2).ends_with("drumming")
+  expect player.cells(19, edges[2], edges[2] + 7) == " m   w "
+  player.wait_ticks(1)
+  expect player.cells(19, edges[2], edges[2] + 7) == " w   m "
 }

@@ -62,6 +62,12 @@ test "a game of twelve has twelve columns, which add up to each diner's score" {
   }
 }
 
+test "the columns of scores are closer together only in a game of twelve" {
+  (length, second, total) = each((4, 29, 48), (8, 29, 68), (12, 28, 77))
+  ends = after_keeping_quiet(1, length).word_ends(5).map(at => at + 1)
+  expect ends[1] == 24 and ends[2] == second and ends.last() == total
+}
+
 test "only your own win is praised" {
   said = Diner.all.map(who => verdict([who]).map(each => each.text).join(""))
   expect said

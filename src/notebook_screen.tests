@@ -174,6 +174,13 @@ test "the notebook lists every piece, with just the widths and counts that your 
   })
 }
 
+test "the explanation is lower down in a longer game" {
+  (length, row) = each((4, 15), (8, 19), (12, 21))
+  var player = Player.new(1, length)
+  player.press("g")
+  expect player.text(row).starts_with("Beside each piece is the width")
+}
+
 test "before the twelfth pancake, eleven pieces fit with their widths and the count" {
   var player = Player.new(1, 12), plain = Model.new(player.state.game)
   for number in 0..11 {

@@ -124,10 +124,15 @@ pub fn started(seed: Int) -> Player {
   player
 }
 
-// What's in these columns of a row of the screen, with one space between its words.
-pub fn Player.text(self, row: Int, from: Int = 0, to: Int = 80) -> Text {
+// What's in these columns of a row of the screen, space for space.
+pub fn Player.cells(self, row: Int, from: Int, to: Int) -> Text {
   chars = @screen.lines()[row].pad_end(80).char_list()
-  chars[from..to].map(char => "{char}").join("").words().list().join(" ")
+  chars[from..to].map(char => "{char}").join("")
+}
+
+// The same, with one space between its words.
+pub fn Player.text(self, row: Int, from: Int = 0, to: Int = 80) -> Text {
+  @cells(row, from, to).words().list().join(" ")
 }
 
 // The number of the pancake whose table is on the screen, counting from 0.

@@ -677,6 +677,34 @@ test "the help names each topping beside its mark" {
   expect player.text(1) == "● berries ■ butter ▒ burnt"
 }
 
+test "Esc closes the opening help" {
+  var player = Player { state: App.new(1, 8), session: ui.Session.new((80, 24)) }
+  player.look()
+  expect player.screen.contains("A knife glides")
+  player.press("\x1b")
+  expect player.text(14) == "Look it over, then press Enter to start the knife."
+}
+
+test "a pause outlasts the help" {
+  var player = started(1)
+  player.wait_ticks(16)
+  expect player.text(14).starts_with("Behind the blade: 29 ")
+  player.press("p?\r")
+  paused = player.screen
+  expect player.text(14) == "Paused."
+  player.run_for(1s)
+  expect player.screen == paused and player.round().blade == 16
+}
+
+test "the game is centered in a larger window" {
+  var player = Player.new(1)
+  player.session.resize((100, 30))
+  player.look()
+  lines = player.screen.lines()
+  expect lines[3].find_bytes("Pancake 1 of 8") == 11
+  expect lines[26].words().list().join(" ") == "enter start the knife g notebook ? help q quit"
+}
+
 test "the knife waits while the window is too small to show it" {
   var player = started(1)
   player.wait_ticks(4)
