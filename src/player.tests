@@ -22,6 +22,8 @@ pub const right_key = "\x1b[C"
 pub const up_key = "\x1b[A"
 pub const down_key = "\x1b[B"
 
+pub const all_keys: List<Text> = [" ", "\r", "s", "p", "n", "g", "?", left_key, right_key]
+
 // The view's clock stands still from Ctrl-Z until `fg`, so after this key the player is back.
 pub const ctrl_z = "\x1a"
 

@@ -1,222 +1,10 @@
-// These tests are about the keys and the timers. Each screen has tests of its own as well.
+// These tests are about the keys. Each screen has tests of its own as well.
 import ./diner { Diner }
 import ./pancake
 import ./player {
-  Player, down_key, left_key, lengths, play_along, rest, right_key, shortest_stall, started, tick,
+  Player, all_keys, down_key, left_key, lengths, play_along, rest, right_key, started,
 }
 import ./round
-
-const all_keys: List<Text> = [" ", "\r", "s", "p", "n", "g", "?", left_key, right_key]
-
-test "the knife waits for Enter, and then keeps its pace whatever keys are pressed" {
-  var player = Player.new(1)
-  player.wait_ticks(50)
-  expect player.round().blade == 0
-  player.press("\r")
-  for column in 1..=5 {
-    player.wait(tick / 2)
-    player.press("x\r")
-    player.wait(tick / 2)
-    expect player.round().blade == column
-  }
-}
-
-test "the knife takes 280 ms for a column, and rests for 1.5 s after a cut" {
-  var player = started(1)
-  player.wait(tick - 1ms)
-  expect player.round().blade == 0
-  player.wait(1ms)
-  expect player.round().blade == 1
-
-  player.wait_for_cut()
-  cut = player.round().blade
-  player.wait(rest - 1ms)
-  expect player.state.phase == :resting
-  player.wait(1ms)
-  player.wait(tick - 1ms)
-  expect player.round().blade == cut
-  player.wait(1ms)
-  expect player.round().blade == cut + 1
-}
-
-test "after a stall, the knife doesn't jump ahead of what you've seen" {
-  var player = started(1)
-  player.wait(1m)
-  player.look()
-  expect player.round().blade == 0
-  player.wait(tick)
-  expect player.round().blade == 1
-}
-
-test "after a stall, the knife doesn't make up for lost time" {
-  var player = started(1)
-  player.wait(tick * 2 - 1ms)
-  seen = player.round().blade
-  player.wait(1ms)
-  expect player.round().blade == seen
-}
-
-test "a call that's made during a stall is for the piece that was on the screen" {
-  var player = started(1)
-
-  // At the second of these a rival calls too, and you have priority.
-  columns = each(3, player.first_cut_if_quiet().to)
-  player.wait_ticks(columns)
-  player.press_during_stall(" ", 500ms)
-  player.wait_for_cut()
-  piece = player.round().pieces[0]
-  expect piece.owner == :you and piece.to == columns
-}
-
-test "held up for 380 ms of every 400, the knife moves a column for every two stalls" {
-  var player = started(1)
-  for _ in 0..20 {
-    player.wait(380ms)
-    player.run_for(20ms)
-  }
-
-  expect player.round().blade == 10
-}
-
-test "a call that's made during a second stall wins the tie, for the piece that was on the screen" {
-  var player = started(1)
-  player.wait_ticks(17)
-  player.wait(500ms)
-  player.run_for(20ms)
-  player.press_during_stall(" ", 500ms)
-  player.run_for(20ms)
-  expect player.round().pieces
-    == [round.Piece { owner: :you, from: 0, to: 17, callers: [:you, :otto] }]
-  player.press("s")
-  expect player.state.game.score(:you) == 31
-}
-
-type Millis = Int where 0 <= it <= 700
-
-test "however unevenly the program gets to run, every column is on the screen for a whole tick" (
-  gaps: [Millis; 24],
-) {
-  var player = started(1), shown_for = 0ms
-  for gap in gaps {
-    seen = player.round()
-    player.wait(Duration.from_ms(gap))
-    shown_for += Duration.from_ms(gap)
-    if player.round() != seen {
-      expect shown_for >= tick
-      shown_for = 0ms
-    }
-  }
-
-  // Once things are back to normal, the knife moves on.
-  stalled = player.round()
-  for _ in 0..3 { player.wait_for_next() }
-  expect player.round() != stalled
-}
-
-test "a key that's pressed during a stall acts on the screen that you were looking at" (
-  seed: Int,
-  longer_by: Millis,
-) {
-  var player = started(seed)
-  while player.state.phase is :gliding | :resting {
-    due = player.session.next_timeout() else panic("no timer is running")
-    for key in [" ", "\r", "s", "p", "?"] {
-      var prompt = copy player, stalled = copy player
-      prompt.press(key)
-      stalled.press_during_stall(key, due + shortest_stall + Duration.from_ms(longer_by))
-      expect stalled.state.game == prompt.state.game and stalled.screen == prompt.screen
-    }
-
-    player.wait_for_next()
-  }
-}
-
-test "each tick and rest starts again at the first stall, and is over just after the second" (
-  seed: Int,
-  longer_by: [Millis; 2],
-) {
-  var player = started(seed), steady = started(seed)
-  while steady.state.phase is :gliding | :resting {
-    player.hold_up(shortest_stall + Duration.from_ms(longer_by[0]))
-    player.run_for(20ms)
-    expect player.screen == steady.screen
-
-    player.hold_up(shortest_stall + Duration.from_ms(longer_by[1]))
-    player.run_for(5ms)
-    steady.wait_for_next()
-    expect player.screen == steady.screen
-  }
-}
-
-// Holds the program up at each of its timers, with no time to run in between, until it moves on.
-fn Player.struggle_on(edit self, late_by: Duration) {
-  seen = @progress()
-  for _ in 0..3 {
-    if @progress() == seen { @hold_up(late_by) }
-  }
-
-  expect @progress() != seen
-}
-
-test "even if every timer is late, every pancake comes to an end" (
-  seed: Int,
-  late_by: [Millis; 5],
-) {
-  var player = started(seed), steady = started(seed), steps = 0
-  while player.state.phase is :gliding | :resting {
-    player.struggle_on(Duration.from_ms(late_by[steps % late_by.size]))
-    steady.wait_for_next()
-    expect player.screen == steady.screen
-    steps += 1
-  }
-}
-
-test "however many stalls come in a row, and however short, a waiting key is for the screen" {
-  set_time_limit(120s)
-  late_by = each(0ms, shortest_stall - 1ms, shortest_stall)
-  var player = started(each(1, 2))
-  while player.state.phase is :gliding | :resting {
-    for key in all_keys + [" p", "x "] {
-      var prompt = copy player, stalled = copy player
-      prompt.press(key)
-      stalled.hold_up(late_by, key)
-
-      // The key comes first, and then the tick or the end of the rest, unless the key stopped it.
-      if prompt.session.next_timeout() is not none {
-        if stalled.progress() == prompt.progress() { stalled.struggle_on(0ms) }
-        prompt.struggle_on(0ms)
-      }
-
-      expect stalled.state.game == prompt.state.game and stalled.screen == prompt.screen
-    }
-
-    player.hold_up(500ms)
-
-    // Take a piece part of the way along, so that there's something to skip.
-    if player.round().blade == 25 { player.press(" ") }
-  }
-}
-
-test "after a pause, the help or a small window, the wait is a new one, even after stalls" {
-  var player = started(1)
-  player.wait_ticks(3)
-  for _ in 0..each(1, 2) { player.hold_up(500ms) }
-  key = each("p", "?", "")
-  if key != "" {
-    player.press(key.repeat(2))
-  } else {
-    for size in [(79, 24), (80, 24)] {
-      player.session.resize(size)
-      player.look()
-    }
-  }
-
-  player.hold_up(500ms)
-  player.run_for(tick - 1ms)
-  expect player.round().blade == 3
-  player.run_for(1ms)
-  expect player.round().blade == 4
-}
 
 test "q quits even if it's waiting at a tick" {
   var player = started(1)
@@ -649,26 +437,6 @@ test "in a game of twelve, the eighth pancake is like any other" {
   expect player.is_in_notebook()
   player.press("g\r")
   expect player.text(0).starts_with("Pancake 9 of 12 ")
-}
-
-test "the knife stands still and takes no calls during a pause or the help" {
-  (key, shown) = each(("p", "Paused."), ("?", "A knife glides"))
-  var player = started(1)
-  player.wait_ticks(4)
-  player.press("{key} ")
-  player.wait_ticks(50)
-  expect player.screen.contains(shown) and player.round().blade == 4
-  player.press(key)
-  player.wait_ticks(1)
-  expect player.round().blade == 5
-}
-
-test "a pause or the help holds the rest after a cut too" {
-  var player = started(1)
-  player.wait_for_cut()
-  player.press(each("p", "?"))
-  for _ in 0..10 { player.wait(rest) }
-  expect player.state.phase == :resting
 }
 
 test "the help names each topping beside its mark" {
