@@ -1,7 +1,7 @@
 // These tests read every screen of whole games, and compare it with the plain model.
 import ./game { Length }
 import ./model { Model, legend }
-import ./player { Player, lengths, play_along, started }
+import ./player { Player, lengths, play_along, rest, started }
 
 // The first column of each diner's card, and then the edge of the screen.
 const edges = [0, 17, 38, 59, 80]
@@ -73,6 +73,29 @@ test "a rival's card lists their own last three pieces, with their toppings and 
   })
 }
 
+test "each rival's last three pieces are listed, newest first" {
+  var player = started(1)
+  for _ in 0..4 {
+    player.wait_ticks(3)
+    player.press(" ")
+    player.wait_for_end()
+    player.press("\r\r")
+  }
+
+  expect not player.screen.contains("#1") and player.screen.count(" rest") == 3
+  for at, number in [3, 2, 1] {
+    serving = player.state.game.servings[number]
+    for piece in serving.round.pieces.filter(taken => taken.owner != :you) {
+      counts = pancake.toppings.map(topping => {
+        "{pancake.count(serving.cake.columns[piece.from..piece.to], topping)}".pad_end(2)
+      })
+
+      line = "#{number + 1} ●{counts[0]} ■{counts[1]} ▒{counts[2]}"
+      expect player.screen.lines()[20 + at].contains(line)
+    }
+  }
+}
+
 test "pieces 11, 10 and 9 line up on the cards" {
   var player = Player.new(1, 12)
   for _ in 0..11 { player.sit_out_pancake() }
@@ -118,6 +141,21 @@ test "a rival's card shows their own fidgeting" {
       expect player.text(18, left, left + 11) == expected_caption(seated, serving, plain)
     }
   })
+}
+
+test "rivals fidget more and more until one of them calls" {
+  var player = started(1), seen = ""
+  expect player.screen.count("relaxed") == 3
+  while player.state.phase == :gliding {
+    seen += player.screen
+    player.wait_ticks(1)
+  }
+
+  expect ["leaning in", "drumming", "on edge!"].all(caption => seen.contains(caption))
+  expect not seen.contains("WHEN!") and player.screen.contains("WHEN!")
+  player.wait(rest)
+  player.wait_ticks(1)
+  expect player.screen.count("eating") == 1
 }
 
 test "each rival has their own hair" {

@@ -76,7 +76,3 @@ fn draw_tastes(edit frame: Frame, row: Int, current: Game, book: Notebook, who: 
     frame.put_row(guess_column, row, cards.guess_line(book.about(who)))
   }
 }
-
-test "a shared first place names all who share it" {
-  expect verdict([:you, :pip]).map(each => each.text).join("") == "You and Pip ate equally well."
-}

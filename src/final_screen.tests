@@ -1,6 +1,6 @@
 // These tests read the end of whole games, and compare it with the plain model.
 import ./model { Model, Note, legend }
-import ./player { Player, lengths, play_along }
+import ./player { Player, left_key, lengths, play_along }
 
 // From the highest score down. Equal scores go by seat.
 fn standings(plain: Model) -> List<Diner> { Diner.all.sorted_by(who => -plain.score(who)) }
@@ -74,6 +74,10 @@ test "only your own win is praised" {
     == ["You ate best. Well called!", "Mabel ate best.", "Otto ate best.", "Pip ate best."]
 }
 
+test "a shared first place names all who share it" {
+  expect verdict([:you, :pip]).map(each => each.text).join("") == "You and Pip ate equally well."
+}
+
 test "everyone's tastes and margins are revealed under the right headings" {
   play_along(each(0..5), 8, (scene, player, plain) => {
     if scene != :final { return }
@@ -130,4 +134,32 @@ test "guesses earn no points, and a new game starts with a blank notebook" {
   player.press("g")
   expect [3, 4, 5].map(row => player.text(row))
     == ["> Loves ? Loves ? Loves ?", "Likes ? Likes ? Likes ?", "Margin ? Margin ? Margin ?"]
+}
+
+test "the eighth table leads to the final scores, and from there to a new game" {
+  var player = Player.new(1)
+  for number in 1..=8 {
+    expect player.screen.contains("Pancake {number} of 8")
+    player.press("\r")
+    player.wait_for_end()
+    player.press("\r")
+  }
+
+  finished = player.state.game
+  lines = player.screen.lines()
+  var above = 800
+  for line in lines[6..10] {
+    numbers = line.words().filter_map(word => word.to_int())
+    expect numbers.size == 9 and numbers[..8].sum() == numbers[8] and numbers[8] <= above
+    above = numbers[8]
+  }
+
+  winner = lines[6].words().first() else panic("nobody is listed")
+  expect lines[2].trim() == "{winner} ate best."
+
+  player.press(left_key)
+  expect player.screen.contains("Pancake 8 of 8")
+  player.press("\rn")
+  expect player.screen.contains("Pancake 1 of 8") and player.state.game.score(:you) == 0
+  expect player.state.game.servings[0].cake != finished.servings[0].cake
 }

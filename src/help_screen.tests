@@ -10,3 +10,9 @@ test "all of the help fits, and it explains the notebook, the marks and the marg
     words => player.screen.contains(words)
   )
 }
+
+test "the help names each topping beside its mark" {
+  var player = Player.new(1)
+  player.press("?")
+  expect player.text(1) == "● berries ■ butter ▒ burnt"
+}

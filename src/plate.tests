@@ -40,6 +40,16 @@ test "the knife is drawn where it would cut, and there's a gap just where it has
   })
 }
 
+test "the knife and the cuts never hide a cell" {
+  var player = started(each(1..=3))
+  cells = player.state.game.serving().cake.columns.sum(column => column.size)
+  while not player.round().is_over() {
+    picture = player.screen.lines()[2..13].join("")
+    expect ["·", "●", "■", "▒"].sum(mark => picture.count(mark)) == cells
+    player.wait_for_next()
+  }
+}
+
 // What's written under these columns, without its bracket.
 fn Player.label(self, from: Int, to: Int) -> Text {
   places = @places()

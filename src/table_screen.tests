@@ -1,7 +1,7 @@
 // These tests read every table of whole games, and compare it with the plain model. They see each
 // table after its pancake, and looking back from each later pancake and from the end.
 import ./model { Model }
-import ./player { Player, lengths, play_along }
+import ./player { Player, lengths, play_along, started }
 
 fn for_each_table(seed: Size, length: game.Length, check: fn(Player, Model, Int)) {
   play_along(seed, length, (scene, player, plain) => {
@@ -30,6 +30,32 @@ test "a table gives each piece's owner, its toppings and its worth to everyone, 
       expect player.text(17 + Int(judge)) == expected_row(plain, number, judge)
     }
   })
+}
+
+test "the table shows what every piece was worth to every diner" {
+  var player = started(each(1..=4))
+  player.wait_ticks(9)
+  player.press(" ")
+  player.wait_for_end()
+
+  serving = player.state.game.serving()
+  for at, judge in Diner.all {
+    taste = player.state.game.taste_of(judge)
+    words = player.screen.lines()[17 + at].words().list()
+    expect words.size == 6 and words[0] == judge.title
+    var total = 0
+    for place, piece in serving.round.pieces {
+      word = words[1 + place]
+      points = word.trim_prefix("[").trim_suffix("]").to_int() else panic("{word} isn't a number")
+      exact = 100.0 * F64(taste.worth(serving.cake.columns[piece.from..piece.to]))
+        / F64(taste.worth(serving.cake.columns))
+      expect (F64(points) - exact).abs() < 1.0
+      expect (word == "[{words[5]}]") == (piece.owner == judge)
+      total += points
+    }
+
+    expect total == 100
+  }
 }
 
 // Whether the marks above the pancake are over just this piece.
@@ -64,4 +90,26 @@ test "under a table is the most that you could have won, and the piece that woul
   }
 
   expect perfect > 0 and by_calling > 0 and by_keeping_quiet > 0
+}
+
+test "the table says what the best call was, and making that call is perfect timing" {
+  var hasty = started(7)
+  hasty.wait_ticks(1)
+  hasty.press(" ")
+  hasty.wait_for_end()
+  best = hasty.state.game.best_piece(0)
+  expect hasty.screen.contains("would have won you")
+  expect hasty.screen.lines()[1].count("▾") == best.to - best.from
+
+  var patient = started(7)
+  while patient.state.are_you_in() {
+    if patient.round().last_cut == best.from and patient.round().blade == best.to {
+      patient.press(" ")
+    }
+
+    patient.wait_for_next()
+  }
+
+  patient.wait_for_end()
+  expect patient.screen.contains("Perfect timing!")
 }

@@ -94,42 +94,6 @@ test "if you lose a tie, you stay in and have to call again" {
   expect piece.owner == :you and piece.to - piece.from == 3
 }
 
-test "the knife and the cuts never hide a cell" {
-  var player = started(each(1..=3))
-  cells = player.state.game.serving().cake.columns.sum(column => column.size)
-  while not player.round().is_over() {
-    picture = player.screen.lines()[2..13].join("")
-    expect ["·", "●", "■", "▒"].sum(mark => picture.count(mark)) == cells
-    player.wait_for_next()
-  }
-}
-
-test "the table shows what every piece was worth to every diner" {
-  var player = started(each(1..=4))
-  player.wait_ticks(9)
-  player.press(" ")
-  player.wait_for_end()
-
-  serving = player.state.game.serving()
-  for at, judge in Diner.all {
-    taste = player.state.game.taste_of(judge)
-    words = player.screen.lines()[17 + at].words().list()
-    expect words.size == 6 and words[0] == judge.title
-    var total = 0
-    for place, piece in serving.round.pieces {
-      word = words[1 + place]
-      points = word.trim_prefix("[").trim_suffix("]").to_int() else panic("{word} isn't a number")
-      exact = 100.0 * F64(taste.worth(serving.cake.columns[piece.from..piece.to]))
-        / F64(taste.worth(serving.cake.columns))
-      expect (F64(points) - exact).abs() < 1.0
-      expect (word == "[{words[5]}]") == (piece.owner == judge)
-      total += points
-    }
-
-    expect total == 100
-  }
-}
-
 test "skipping to the table doesn't change who gets what" {
   var patient = started(1), hasty = started(1)
   patient.wait_ticks(5)
@@ -334,72 +298,6 @@ test "the arrows go through the tables so far" {
   expect player.screen.contains("Pancake 3 of 8")
 }
 
-test "rivals fidget more and more until one of them calls" {
-  var player = started(1), seen = ""
-  expect player.screen.count("relaxed") == 3
-  while player.state.phase == :gliding {
-    seen += player.screen
-    player.wait_ticks(1)
-  }
-
-  expect ["leaning in", "drumming", "on edge!"].all(caption => seen.contains(caption))
-  expect not seen.contains("WHEN!") and player.screen.contains("WHEN!")
-  player.wait(rest)
-  player.wait_ticks(1)
-  expect player.screen.count("eating") == 1
-}
-
-test "each rival's last three pieces are listed, newest first" {
-  var player = started(1)
-  for _ in 0..4 {
-    player.wait_ticks(3)
-    player.press(" ")
-    player.wait_for_end()
-    player.press("\r\r")
-  }
-
-  expect not player.screen.contains("#1") and player.screen.count(" rest") == 3
-  for at, number in [3, 2, 1] {
-    serving = player.state.game.servings[number]
-    for piece in serving.round.pieces.filter(taken => taken.owner != :you) {
-      counts = pancake.toppings.map(topping => {
-        "{pancake.count(serving.cake.columns[piece.from..piece.to], topping)}".pad_end(2)
-      })
-
-      line = "#{number + 1} ●{counts[0]} ■{counts[1]} ▒{counts[2]}"
-      expect player.screen.lines()[20 + at].contains(line)
-    }
-  }
-}
-
-test "the eighth table leads to the final scores, and from there to a new game" {
-  var player = Player.new(1)
-  for number in 1..=8 {
-    expect player.screen.contains("Pancake {number} of 8")
-    player.press("\r")
-    player.wait_for_end()
-    player.press("\r")
-  }
-
-  finished = player.state.game
-  lines = player.screen.lines()
-  var above = 800
-  for line in lines[6..10] {
-    numbers = line.words().filter_map(word => word.to_int())
-    expect numbers.size == 9 and numbers[..8].sum() == numbers[8] and numbers[8] <= above
-    above = numbers[8]
-  }
-
-  winner = lines[6].words().first() else panic("nobody is listed")
-  expect lines[2].trim() == "{winner} ate best."
-
-  player.press(left_key)
-  expect player.screen.contains("Pancake 8 of 8")
-  player.press("\rn")
-  expect player.screen.contains("Pancake 1 of 8") and player.state.game.score(:you) == 0
-  expect player.state.game.servings[0].cake != finished.servings[0].cake
-}
-
 test "in a game of four, the fourth pancake is the last" {
   var player = Player.new(1, 4)
   for _ in 0..3 { player.sit_out_pancake() }
@@ -437,12 +335,6 @@ test "in a game of twelve, the eighth pancake is like any other" {
   expect player.is_in_notebook()
   player.press("g\r")
   expect player.text(0).starts_with("Pancake 9 of 12 ")
-}
-
-test "the help names each topping beside its mark" {
-  var player = Player.new(1)
-  player.press("?")
-  expect player.text(1) == "● berries ■ butter ▒ burnt"
 }
 
 test "Esc closes the opening help" {
@@ -517,26 +409,4 @@ test "no mix of keys, waits and resizes breaks the game" (
       expect player.round().is_over() or player.round().blade == 0
     }
   }
-}
-
-test "the table says what the best call was, and making that call is perfect timing" {
-  var hasty = started(7)
-  hasty.wait_ticks(1)
-  hasty.press(" ")
-  hasty.wait_for_end()
-  best = hasty.state.game.best_piece(0)
-  expect hasty.screen.contains("would have won you")
-  expect hasty.screen.lines()[1].count("▾") == best.to - best.from
-
-  var patient = started(7)
-  while patient.state.are_you_in() {
-    if patient.round().last_cut == best.from and patient.round().blade == best.to {
-      patient.press(" ")
-    }
-
-    patient.wait_for_next()
-  }
-
-  patient.wait_for_end()
-  expect patient.screen.contains("Perfect timing!")
 }
