@@ -64,36 +64,24 @@ fn expected_choices(plain: Model, who: Diner) -> List<Text> {
 
 test "a rival's card lists their own last three pieces, with their toppings and widths" {
   for_each_play_screen(each(0..3), each(lengths), (player, plain) => {
+    var listed = 0
     for who in Diner.all[1..] {
-      expected = expected_choices(plain, who)
+      expected = expected_choices(plain, who).first_items(3)
+      listed += expected.size
       for at in 0..3 {
         expect player.card_line(who, 4 + at) == (expected.get(at) else "")
       }
+
+      // The toppings line up, whether their counts have one digit or two.
+      first = edges[Int(who)] + "#{plain.length()} ".size
+      for row in 20..20 + expected.size {
+        expect [first, first + 4, first + 8].map(x => player.cells(row, x, x + 1))
+          == ["●", "■", "▒"]
+      }
     }
+
+    expect player.screen.count("#") == listed
   })
-}
-
-test "each rival's last three pieces are listed, newest first" {
-  var player = started(1)
-  for _ in 0..4 {
-    player.wait_ticks(3)
-    player.press(" ")
-    player.wait_for_end()
-    player.press("\r\r")
-  }
-
-  expect not player.screen.contains("#1") and player.screen.count(" rest") == 3
-  for at, number in [3, 2, 1] {
-    serving = player.state.game.servings[number]
-    for piece in serving.round.pieces.filter(taken => taken.owner != :you) {
-      counts = pancake.toppings.map(topping => {
-        "{pancake.count(serving.cake.columns[piece.from..piece.to], topping)}".pad_end(2)
-      })
-
-      line = "#{number + 1} ●{counts[0]} ■{counts[1]} ▒{counts[2]}"
-      expect player.screen.lines()[20 + at].contains(line)
-    }
-  }
 }
 
 test "pieces 11, 10 and 9 line up on the cards" {

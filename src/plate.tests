@@ -135,11 +135,6 @@ fn visible_text(take player: Player, terminal: Terminal) -> Text {
   runs.filter(run => can_be_seen(run.style)).map(run => run.text).join("")
 }
 
-test "butter can be seen on a terminal with 16 colors" {
-  style = as_shown([swatch(:butter)], :sixteen_colors)[0].style
-  expect style.color != style.background
-}
-
 test "butter can be seen on a terminal with no bright backgrounds" {
   terminal = each(Terminal.linux_console, :eight_colors)
   var player = Player.new(1)
@@ -192,7 +187,8 @@ test "no two toppings come out in the same colors on a terminal that has any" {
   expect pairs.all(pair => pairs.count(other => other == pair) == 1)
 }
 
-test "butter stands out from the batter on a terminal that has any" {
+test "butter stands out from its background, and that from the batter, on a terminal that has any" {
   terminal = each(color_terminals())
-  expect colors_of(:butter, terminal).1 != colors_of(:plain, terminal).1
+  (color, background) = colors_of(:butter, terminal)
+  expect color != background and background != colors_of(:plain, terminal).1
 }

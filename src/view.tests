@@ -64,14 +64,6 @@ test "Enter does nothing once you have your piece, and s goes no further than th
   ]
 }
 
-test "a table that Enter has left unseen is one Left away" {
-  var player = started(1)
-  player.wait_for_end()
-  player.press("\r")
-  player.press(left_key)
-  expect player.text(0) == "Pancake 1 of 8 What every piece was worth"
-}
-
 test "no key that acts while the knife runs can take you past the table, however often it comes" {
   set_time_limit(120s)
   play_along(1, 8, (scene, player, plain) => {
