@@ -1,6 +1,6 @@
 // These tests are about the course of a game: how a call is settled, and what follows each pancake.
 import ./diner { Diner }
-import ./player { Player, left_key, lengths, rest, right_key, started }
+import ./player { Player, after_keeping_quiet, left_key, lengths, rest, right_key, started }
 
 test "Space takes the piece that's on the screen, for the points that are on the screen" {
   var player = started(1)
@@ -81,7 +81,7 @@ test "the final scores are the same whether or not you look back" {
   var player = Player.new(1)
   for number in 0..8 {
     if looks_back and number > 0 { player.press("{left_key.repeat(number)}{right_key}\r") }
-    player.sit_out_pancake()
+    player.keep_quiet(pancakes: 1)
   }
 
   expect player.state.phase == :final
@@ -89,8 +89,7 @@ test "the final scores are the same whether or not you look back" {
 }
 
 test "in a game of four, the fourth pancake is the last" {
-  var player = Player.new(1, 4)
-  for _ in 0..3 { player.sit_out_pancake() }
+  var player = after_keeping_quiet(1, pancakes: 3, length: 4)
   player.press("g")
   expect player.is_in_notebook()
   player.press("g\r")
@@ -115,8 +114,7 @@ test "in a game of four, the fourth pancake is the last" {
 }
 
 test "in a game of twelve, the eighth pancake is like any other" {
-  var player = Player.new(1, 12)
-  for _ in 0..7 { player.sit_out_pancake() }
+  var player = after_keeping_quiet(1, pancakes: 7, length: 12)
   player.press("\r")
   player.wait_for_end()
   expect [17, 18, 19, 20].map(row => player.text(row, 75, 80)) == ["171", "289", "270", "234"]
@@ -134,9 +132,7 @@ test "each new game is a new deal, and is as long as the one before" {
     openers.push(player.state.game.servings[0].cake)
     for number in 1..=length {
       expect player.text(0).starts_with("Pancake {number} of {length} ")
-      player.press("\r")
-      player.wait_for_end()
-      player.press("\r")
+      player.keep_quiet(pancakes: 1)
     }
 
     expect player.state.phase == :final
@@ -148,7 +144,7 @@ test "each new game is a new deal, and is as long as the one before" {
 test "a seed's later games of eight pancakes stay as they've always been" {
   var player = Player.new(1)
   for scores in [[171, 289, 270, 234], [189, 270, 255, 233], [147, 245, 291, 240]] {
-    for _ in 0..8 { player.sit_out_pancake() }
+    player.keep_quiet(pancakes: 8)
     expect Diner.all.map(who => player.state.game.score(who)) == scores
     player.press("n")
   }

@@ -1,7 +1,7 @@
 // These tests read every screen of whole games, and compare it with the plain model.
 import ./game { Length }
 import ./model { Model, legend }
-import ./player { Player, lengths, play_along, rest, started }
+import ./player { Player, after_keeping_quiet, lengths, play_along, rest, started }
 
 // The first column of each diner's card, and then the edge of the screen.
 const edges = [0, 17, 38, 59, 80]
@@ -85,8 +85,7 @@ test "a rival's card lists their own last three pieces, with their toppings and 
 }
 
 test "pieces 11, 10 and 9 line up on the cards" {
-  var player = Player.new(1, 12)
-  for _ in 0..11 { player.sit_out_pancake() }
+  var player = after_keeping_quiet(1, pancakes: 11, length: 12)
   for left in edges[1..4] {
     expect [20, 21, 22].map(row => player.text(row, left, left + 5)) == ["#11 ●", "#10 ●", "#9 ●"]
   }

@@ -1,6 +1,6 @@
 // These tests read the end of whole games, and compare it with the plain model.
 import ./model { Model, Note, legend }
-import ./player { Player, left_key, lengths, play_along }
+import ./player { Player, after_keeping_quiet, left_key, lengths, play_along }
 
 // From the highest score down. Equal scores go by seat.
 fn standings(plain: Model) -> List<Diner> { Diner.all.sorted_by(who => -plain.score(who)) }
@@ -28,14 +28,8 @@ fn Player.word_ends(self, row: Int) -> List<Int> {
   List.filled_by(line.size - 1, at => at).filter(at => line[at] != ' ' and line[at + 1] == ' ')
 }
 
-fn after_keeping_quiet(seed: Int, length: Length) -> Player {
-  var player = Player.new(seed, length)
-  for _ in 0..length { player.sit_out_pancake() }
-  player
-}
-
 test "a game of four has four columns" {
-  player = after_keeping_quiet(1, 4)
+  player = after_keeping_quiet(1, pancakes: 4, length: 4)
   expect player.text(5) == "Pancake #1 #2 #3 #4 Score"
   expect [6, 7, 8].map(row => "{player.text(row, 0, 18)} {player.text(row, 40, 80)}")
     == ["Mabel 147", "Otto 138", "Pip 115"]
@@ -45,7 +39,7 @@ test "a game of four has four columns" {
 test "the winner after four pancakes needn't be the winner after eight" {
   (length, winner, first, second) =
     each((4, "Otto", "Otto 153", "Mabel 149"), (8, "Mabel", "Mabel 292", "Otto 278"))
-  player = after_keeping_quiet(2, length)
+  player = after_keeping_quiet(2, pancakes: length, length)
   expect player.text(2) == "{winner} ate best."
   for (row, expected) in [(6, first), (7, second)] {
     words = player.text(row).words().list()
@@ -54,7 +48,7 @@ test "the winner after four pancakes needn't be the winner after eight" {
 }
 
 test "a game of twelve has twelve columns, which add up to each diner's score" {
-  player = after_keeping_quiet(1, 12)
+  player = after_keeping_quiet(1, pancakes: 12, length: 12)
   expect player.text(5) == "Pancake #1 #2 #3 #4 #5 #6 #7 #8 #9 #10 #11 #12 Score"
   for row in 6..10 {
     numbers = player.text(row).words().filter_map(word => word.to_int())
@@ -64,7 +58,7 @@ test "a game of twelve has twelve columns, which add up to each diner's score" {
 
 test "the columns of scores are closer together only in a game of twelve" {
   (length, second, total) = each((4, 29, 48), (8, 29, 68), (12, 28, 77))
-  ends = after_keeping_quiet(1, length).word_ends(5).map(at => at + 1)
+  ends = after_keeping_quiet(1, pancakes: length, length).word_ends(5).map(at => at + 1)
   expect ends[1] == 24 and ends[2] == second and ends.last() == total
 }
 
@@ -125,7 +119,7 @@ test "guesses earn no points, and a new game starts with a blank notebook" {
   player.write(:mabel, Note { loves: :butter, likes: :burnt, margin: 15 })
   player.write(:otto, Note { loves: :berry, likes: :butter })
   player.write(:pip, Note { margin: 5 })
-  for _ in 0..8 { player.sit_out_pancake() }
+  player.keep_quiet(pancakes: 8)
   expect Diner.all.map(who => player.state.game.score(who)) == [171, 289, 270, 234]
   expect player.text(19) == "You guessed 5 of 9"
 
@@ -140,9 +134,7 @@ test "the eighth table leads to the final scores, and from there to a new game" 
   var player = Player.new(1)
   for number in 1..=8 {
     expect player.screen.contains("Pancake {number} of 8")
-    player.press("\r")
-    player.wait_for_end()
-    player.press("\r")
+    player.keep_quiet(pancakes: 1)
   }
 
   finished = player.state.game

@@ -1,6 +1,6 @@
 // These tests are about the marks, as the screen shows them.
 import ./model { Model, Note }
-import ./player { Player, left_key, play_along, rest, right_key }
+import ./player { Player, after_keeping_quiet, left_key, play_along, rest, right_key }
 import ./round
 
 fn expected_marks(plain: Model) -> Text {
@@ -74,8 +74,7 @@ test "a mark that the knife passes stays over its column until the next cut" {
 }
 
 test "a shared column shows the rival who's first for ties, and a table shows no marks" {
-  var player = Player.new(1)
-  for _ in 0..2 { player.sit_out_pancake() }
+  var player = after_keeping_quiet(1, pancakes: 2)
   for who in [Diner.mabel, :pip] { player.write(who, Note { loves: :butter }) }
   expect player.marks() == "P25"
   waiting = player.screen

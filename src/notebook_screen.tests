@@ -1,6 +1,8 @@
 // These tests are about the notebook's keys, and what it shows.
 import ./model { Model }
-import ./player { Player, down_key, left_key, lengths, play_along, right_key, started, up_key }
+import ./player {
+  Player, after_keeping_quiet, down_key, left_key, lengths, play_along, right_key, started, up_key,
+}
 
 // This rival's three entries, with a > before the one that's chosen.
 fn Player.entries(self, who: Diner) -> List<Text> {
@@ -43,7 +45,7 @@ test "Space steps the chosen entry alone, and two rivals may have the same guess
 test "the notebook keeps your guesses, and opens at Mabel's loves again" {
   var player = opened()
   player.press("{right_key} {up_key}\r")
-  player.sit_out_pancake()
+  player.keep_quiet(pancakes: 1)
   player.press("g")
   expect player.entries(:mabel)[0] == "> Loves ?" and player.entries(:otto)[0] == "Loves ● berries"
 }
@@ -63,8 +65,7 @@ test "the list of keys says what they do in the notebook, and no other key does 
 }
 
 test "Enter or g goes back to just where you were" {
-  var player = Player.new(1)
-  for _ in 0..2 { player.sit_out_pancake() }
+  var player = after_keeping_quiet(1, pancakes: 2)
   player.press("\r")
   player.wait_for_end()
   player.press(each("", left_key, "\r", "\r{left_key}{left_key}"))
@@ -100,8 +101,7 @@ test "g does nothing while the knife glides or rests, in a pause, or in the help
 
 test "g works until the last pancake's knife has started" {
   length = each(lengths)
-  var player = Player.new(1, length)
-  for _ in 0..length - 1 { player.sit_out_pancake() }
+  var player = after_keeping_quiet(1, pancakes: length - 1, length)
   for keys in ["", left_key] {
     var reader = copy player
     reader.press("{keys}g")
@@ -186,7 +186,7 @@ test "before the twelfth pancake, eleven pieces fit with their widths and the co
   for number in 0..11 {
     if number > 0 { plain.serve_next() }
     while not plain.waiting().is_empty() { plain.tick(false) }
-    player.sit_out_pancake()
+    player.keep_quiet(pancakes: 1)
   }
 
   player.write_truth()
@@ -201,8 +201,7 @@ test "before the twelfth pancake, eleven pieces fit with their widths and the co
 }
 
 test "the widths and the count change as you edit, and a wrong guess may match too" {
-  var player = Player.new(1)
-  for _ in 0..2 { player.sit_out_pancake() }
+  var player = after_keeping_quiet(1, pancakes: 2)
   player.press("\r")
   player.wait_for_end()
   player.press("g{right_key}")
@@ -237,7 +236,7 @@ test "a piece that ends at the far rim has no width beside it, and isn't counted
   expect player.widths(:otto) == ["rest"] and player.match_count(:otto) == ""
 
   player.press("\r\r")
-  for _ in 0..2 { player.sit_out_pancake() }
+  player.keep_quiet(pancakes: 2)
 
   // It lists every finished pancake, even from an earlier table.
   player.press("{left_key.repeat(each(0, 3))}g")

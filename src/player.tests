@@ -104,11 +104,13 @@ pub fn Player.wait_for_end(edit self) {
   while @state.phase is :gliding | :resting { @wait_for_next() }
 }
 
-// Starts the knife, keeps quiet to the end, and leaves the table.
-pub fn Player.sit_out_pancake(edit self) {
-  @press("\r")
-  @wait_for_end()
-  @press("\r")
+// For each of this many pancakes, starts the knife, keeps quiet to the end, and leaves the table.
+pub fn Player.keep_quiet(edit self, pancakes: Int) {
+  for _ in 0..pancakes {
+    @press("\r")
+    @wait_for_end()
+    @press("\r")
+  }
 }
 
 pub fn Player.round(self) -> Round { @state.game.serving().round }
@@ -123,6 +125,13 @@ pub fn Player.first_cut_if_quiet(self) -> Piece {
 pub fn started(seed: Int) -> Player {
   var player = Player.new(seed)
   player.press("\r")
+  player
+}
+
+// A player who has kept quiet through this many pancakes, and has left the last one's table.
+pub fn after_keeping_quiet(seed: Int, pancakes: Int, length: Length = 8) -> Player {
+  var player = Player.new(seed, length)
+  player.keep_quiet(pancakes)
   player
 }
 

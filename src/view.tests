@@ -1,7 +1,8 @@
 // These tests are about the keys and the window. Each screen has tests of its own.
 import ./diner { Diner }
 import ./player {
-  Player, all_keys, down_key, left_key, lengths, play_along, rest, right_key, started,
+  Player, after_keeping_quiet, all_keys, down_key, left_key, lengths, play_along, rest, right_key,
+  started,
 }
 
 test "q quits even if it's waiting at a tick" {
@@ -148,8 +149,7 @@ test "the list of keys says what you can do next, and the other keys do nothing"
 }
 
 test "from the third pancake you can look back at two tables, and return to the waiting knife" {
-  var player = Player.new(1)
-  for _ in 0..2 { player.sit_out_pancake() }
+  var player = after_keeping_quiet(1, pancakes: 2)
   for (key, number) in [(left_key, 1), (right_key, 1), (left_key, 0)] {
     player.press(key)
     expect player.table_shown() == number
