@@ -1,3 +1,5 @@
+import ./samples { striped }
+
 // The guess after each of this many steps of one entry.
 fn steps(take guess: Guess, entry: Entry, count: Int) -> List<Guess> {
   var seen = List<Guess>()
@@ -46,17 +48,11 @@ test "likes can't be guessed while loves is blank" {
   expect Entry.all.filter(entry => Guess {}.can_step(entry)) == [:loves, :margin]
 }
 
-// One cell high: 10 of butter, 10 burnt, 10 berries and 30 plain.
-fn strip() -> Pancake {
-  kinds = [Cell.butter, :burnt, :berry, :plain, :plain, :plain]
-  Pancake { columns: List.filled_by(60, x => List.filled(1, kinds[x / 10])) }
+fn call_on_stripes(guess: Guess, from: Position) -> Position? {
+  guess.earliest_call(:otto, striped([:butter, :burnt, :berry, :plain, :plain, :plain]), from, 4)
 }
 
-fn call_on_strip(guess: Guess, from: Position) -> Position? {
-  guess.earliest_call(:otto, strip(), from, 4)
-}
-
-test call_on_strip {
+test call_on_stripes {
   Guess { loves: :burnt, likes: :berry, hunger: 125 }, 0  => 16
   Guess { loves: :burnt, likes: :berry }, 0               => 15
   Guess { loves: :burnt, likes: :butter, hunger: 125 }, 0 => 12

@@ -1,7 +1,7 @@
 // These tests are about the marks, as the screen shows them.
 import ./model { Model, Note }
 import ./player { Player, after_keeping_quiet, left_key, play_along, rest, right_key }
-import ./round
+import ./samples { after_cut }
 
 fn expected_marks(plain: Model) -> Text {
   var shown = Map<Int, Diner>()
@@ -103,11 +103,9 @@ test "marks stay through a pause, even when you're out" {
 
 // No baked pancake is likely to get this far with rivals still in.
 test "there's a mark on the last column if that's all that's left, and none after a cut at the rim" {
-  var player = Player.new(1), cut = round.Round.new(0)
+  var player = Player.new(1)
   player.write_truth()
   (column, expected) = each((59, some(60)), (60, none))
-  for _ in 0..column { cut.tick([]) }
-  cut.tick([:you])
-  serving = Serving { cake: player.state.game.serving().cake, round: cut }
+  serving = Serving { cake: player.state.game.serving().cake, round: after_cut(column, :you) }
   expect rivals.all(who => player.state.notebook.mark(who, serving) == expected)
 }

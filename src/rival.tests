@@ -1,23 +1,12 @@
-import ./pancake { Cell, width }
+import ./pancake { Cell }
+import ./samples { after_cut, striped }
 
 const otto = Rival { who: :otto, taste: Taste { loves: :berry, likes: :butter }, hunger: 100 }
-
-// A pancake that's one cell high, in stripes that are 10 wide.
-fn striped(kinds: [Cell; 6]) -> Pancake {
-  Pancake { columns: List.filled_by(width, x => List.filled(1, kinds[x / 10])) }
-}
 
 // Where the blade is when this rival calls, if nobody else does.
 fn call_position(rival: Rival, cake: Pancake, take round: Round) -> Int {
   while not rival.is_calling(cake, round) { round.tick([]) }
   round.blade
-}
-
-fn after_cut(at: Int, owner: Diner) -> Round {
-  var round = Round.new(0)
-  for _ in 0..at { round.tick([]) }
-  round.tick([owner])
-  round
 }
 
 test "a rival calls at an even share, and a hungrier one waits longer" {

@@ -1,12 +1,9 @@
+import ./samples { striped }
+
 const berry_lover = Taste { loves: :berry, likes: :butter }
+const stripes = striped([:berry, :butter, :burnt, :plain, :plain, :plain])
 
-// One cell high: 10 berries, 10 of butter, 10 burnt and 30 plain.
-fn strip() -> Pancake {
-  kinds = [Cell.berry, :butter, :burnt, :plain, :plain, :plain]
-  Pancake { columns: List.filled_by(width, x => List.filled(1, kinds[x / 10])) }
-}
-
-expect berry_lover.worth(strip().columns) == 80 + 30 + 0 + 30
+expect berry_lover.worth(stripes.columns) == 80 + 30 + 0 + 30
 
 test "the topping that a diner loathes is worth nothing to them" {
   var rng = random.new(0)
@@ -14,9 +11,9 @@ test "the topping that a diner loathes is worth nothing to them" {
 }
 
 test "the same piece is worth different points to different diners" {
-  expect berry_lover.points(strip(), 0, 10) == 57
-  expect Taste { loves: :burnt, likes: :berry }.points(strip(), 0, 10) == 21
-  expect Taste { loves: :butter, likes: :burnt }.points(strip(), 0, 10) == 0
+  expect berry_lover.points(stripes, 0, 10) == 57
+  expect Taste { loves: :burnt, likes: :berry }.points(stripes, 0, 10) == 21
+  expect Taste { loves: :butter, likes: :burnt }.points(stripes, 0, 10) == 0
 }
 
 test "no two of the tastes that are dealt are alike" (seed: Int) {

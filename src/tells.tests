@@ -1,5 +1,6 @@
 import random
 import ./pancake { Cell, width }
+import ./samples { after_cut, knife_at }
 import ./taste { Taste }
 
 fn berry_lover(who: Diner) -> Rival {
@@ -8,12 +9,6 @@ fn berry_lover(who: Diner) -> Rival {
 
 fn covered_in(cell: Cell) -> Pancake {
   Pancake { columns: List.filled(width, List.filled(5, cell)) }
-}
-
-fn knife_at(blade: Int) -> Round {
-  var round = Round.new(0)
-  for _ in 0..blade { round.tick([]) }
-  round
 }
 
 test "a rival starts relaxed, only gets tenser, and is on edge when they call" (seed: Int) {
@@ -66,9 +61,7 @@ test "a reaction fades after two columns, or at a cut" {
   cake.columns[4] = List.filled(3, Cell.berry)
   expect [4, 5, 6, 7].filter(blade => reaction(otto, cake, knife_at(blade)) is not none) == [5, 6]
 
-  var round = knife_at(5)
-  round.tick([:you])
-  expect reaction(otto, cake, round) is none
+  expect reaction(otto, cake, after_cut(5, :you)) is none
 }
 
 test "with some of both, a rival reacts to what there's more of" {
