@@ -220,21 +220,19 @@ pub proof fn marks_are_honest(state: App, seated: Rival) {
   require serving.round.waiting.has(seated.who) and serving.round.last_cut < pancake.width
   require guessed.loves == seated.taste.loves
   require guessed.likes is none or guessed.likes == seated.taste.likes
-  require guessed.hunger is none or guessed.hunger == seated.hunger
+  require guessed.margin is none or guessed.margin == seated.margin
 
   spec is_calling = seated.is_calling(serving.cake, serving.round)
   claim state.notebook.mark(seated.who, serving) is some(mark)
-    and if guessed.likes is none or guessed.hunger is none {
+    and if guessed.likes is none or guessed.margin is none {
       not is_calling or serving.round.blade >= mark
     } else {
       is_calling == (serving.round.blade >= mark)
     }
 
   spec round = serving.round
-  prove rival.has_enough(seated, serving.cake, round)
-    == rival.would_take(seated, serving.cake, round.last_cut, round.blade, round.waiting.size)
   if state.notebook.mark(seated.who, serving) is some(blade) {
-    if guessed.likes is not none and guessed.hunger is not none {
+    if guessed.likes is not none and guessed.margin is not none {
       rival.more_is_enough(seated, serving.cake, round.last_cut, blade, round.waiting.size)
     }
   }

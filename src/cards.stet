@@ -116,7 +116,7 @@ pub fn guess_line(guessed: Guess) -> List<Run> {
     guessed.loves.map(topping => plate.swatch(topping)) else blank,
     run(" > ", faint),
     guessed.likes.map(topping => plate.swatch(topping)) else blank,
-    guessed.hunger.map(hunger => run(" +{hunger - 100}%")) else run(" +?%", faint),
+    guessed.margin.map(margin => run(" +{margin}%")) else run(" +?%", faint),
   ]
 }
 

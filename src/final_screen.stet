@@ -72,7 +72,7 @@ fn draw_tastes(edit frame: Frame, row: Int, current: Game, book: Notebook, who: 
   }
 
   if current.rivals.first_where(rival => rival.who == who) is some(rival) {
-    frame.put(58, row, "share +{rival.hunger - 100}%", paint.usual)
+    frame.put(58, row, "share +{rival.margin}%", paint.usual)
     frame.put_row(guess_column, row, cards.guess_line(book.about(who)))
   }
 }

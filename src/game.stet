@@ -2,7 +2,7 @@
 import random { Rng }
 import ./diner { Diner }
 import ./pancake { Pancake }
-import ./rival { Hunger, Rival }
+import ./rival { Rival, margins }
 import ./round { Piece, Round }
 import ./taste { Taste }
 
@@ -13,9 +13,6 @@ const max_length = 12
 pub type Length = Int
   where 4 <= it <= max_length, "has to be 4, 8 or 12",
     it % 4 == 0, "has to be 4, 8 or 12, so that everyone is first for ties equally often"
-
-// With these, a player who never calls seldom wins, and one who reads the rivals usually does.
-pub const hungers: [Hunger; 3] = [105, 115, 125]
 
 // Pancakes are numbered from 0.
 pub type Number = Int where 0 <= it < max_length
@@ -47,7 +44,7 @@ pub type Game {
   // Each of the other seats has one rival.
   claim @rivals.size == 3 and every seat, rival in @rivals { Int(rival.who) == seat + 1 }
   // The notebook offers every margin that a rival can have.
-  claim every rival in @rivals { hungers.has(rival.hunger) }
+  claim every rival in @rivals { margins.has(rival.margin) }
   // Nobody's tastes change during a game.
   claim every method { @your_taste == old @your_taste and @rivals == old @rivals }
   // Nor does its length.
@@ -91,12 +88,12 @@ pub fn Game.new(edit rng: Rng, length: Length) -> Game {
 // Your taste, and the rivals.
 fn deal_diners(edit rng: Rng) -> (Taste, List<Rival>) {
   tastes = taste.shuffled(edit rng)
-  var dealt = copy hungers
+  var dealt = copy margins
   rng.shuffle(edit dealt)
   rivals: List<Rival> = [
-    Rival { who: :mabel, taste: tastes[1], hunger: dealt[0] },
-    Rival { who: :otto, taste: tastes[2], hunger: dealt[1] },
-    Rival { who: :pip, taste: tastes[3], hunger: dealt[2] },
+    Rival { who: :mabel, taste: tastes[1], margin: dealt[0] },
+    Rival { who: :otto, taste: tastes[2], margin: dealt[1] },
+    Rival { who: :pip, taste: tastes[3], margin: dealt[2] },
   ]
 
   (tastes[0], rivals)

@@ -28,10 +28,10 @@ test "every diner has a different taste" (seed: Int) {
 
 test "the margins are 5, 15 and 25%, and any rival may be dealt any margin and any taste" {
   games = List.filled_by(60, seed => seeded(seed))
-  expect games.all(game => game.rivals.map(rival => Int(rival.hunger)).sorted() == [105, 115, 125])
+  expect games.all(game => game.rivals.map(rival => Int(rival.margin)).sorted() == [5, 15, 25])
   expect Set.of(games.map(game => game.your_taste)).size == 6
   for seat in 0..3 {
-    expect Set.of(games.map(game => game.rivals[seat].hunger)).size == 3
+    expect Set.of(games.map(game => game.rivals[seat].margin)).size == 3
     expect Set.of(games.map(game => game.rivals[seat].taste)).size == 6
   }
 }
@@ -141,7 +141,7 @@ test "the best piece is the best of all the ticks on which you could start calli
 
 // Whether what's behind the blade is an even share of what remains, to your taste.
 fn is_even_share(game: Game) -> Bool {
-  you = Rival { who: :you, taste: game.your_taste, hunger: 100 }
+  you = Rival { who: :you, taste: game.your_taste, margin: 0 }
   you.is_calling(game.serving().cake, game.serving().round)
 }
 

@@ -1,8 +1,7 @@
 // What the player has guessed about one rival.
 import ./diner { Diner }
-import ./game
 import ./pancake { Cell, Pancake, Position, width }
-import ./rival { Hunger, Rival }
+import ./rival { Margin, Rival, margins }
 import ./taste { Taste }
 
 pub table Entry | title: Str {
@@ -14,9 +13,9 @@ pub table Entry | title: Str {
 pub type Topping = Cell where it != :plain
 
 // An entry that's none is blank.
-pub data Guess { loves: Topping? = none, likes: Topping? = none, hunger: Hunger? = none }
+pub data Guess { loves: Topping? = none, likes: Topping? = none, margin: Margin? = none }
   where likes is none or (loves is not none and likes != loves),
-    hunger is none or game.hungers.any(dealt => dealt == hunger)
+    margin is none or margins.any(dealt => dealt == margin)
 
 // Likes stays blank while loves is.
 pub fn Guess.can_step(self, entry: Entry) -> Bool { entry != :likes or @loves is not none }
@@ -27,9 +26,9 @@ pub fn Guess.step(edit self, entry: Entry) {
 
   // allow(slow-guard): It looks through three margins, once for each press of Space.
   match entry {
-    :loves => self = Guess { loves: next_choice(pancake.toppings, @loves), hunger: @hunger }
+    :loves => self = Guess { loves: next_choice(pancake.toppings, @loves), margin: @margin }
     :likes => @likes = next_choice(pancake.toppings.filter(topping => topping != @loves), @likes)
-    :margin => @hunger = next_choice(game.hungers, @hunger)
+    :margin => @margin = next_choice(margins, @margin)
   }
 }
 
@@ -40,10 +39,10 @@ fn next_choice<T: Equal + Copy>(choices: [T], chosen: T?) -> T? {
 
 // Whether a game could deal this rival, and no entry is wrong about them.
 pub spec fn fits(guess: Guess, who: Rival) -> Bool {
-  game.hungers.has(who.hunger)
+  margins.has(who.margin)
     and (guess.loves is none or guess.loves == who.taste.loves)
     and (guess.likes is none or guess.likes == who.taste.likes)
-    and (guess.hunger is none or guess.hunger == who.hunger)
+    and (guess.margin is none or guess.margin == who.margin)
 }
 
 // Whether no rival who fits the guess would take a smaller piece, and one of them would take this.
@@ -75,19 +74,27 @@ pub fn Guess.earliest_call(
 
   loves = try @loves
 
-  // The least hungry rival calls first, and they're listed from the least.
-  hunger = @hunger else game.hungers[0]
+  // With the smallest margin that fits, a rival would take any piece that they would with another.
+  margin = @margin else margins[0]
+  prove every fitting: Rival {
+    every to in from + 1..=width {
+      if fits(self, fitting) and rival.would_take(fitting, cake, from, to, diners) {
+        rival.would_take(Rival { who, taste: fitting.taste, margin }, cake, from, to, diners)
+      }
+    }
+  }
+
   pancake.toppings
     .filter(likes => likes != loves and (@likes is none or likes == @likes))
     .map(
-      likes => Rival { who, taste: Taste { loves, likes }, hunger }.first_call(cake, from, diners)
+      likes => Rival { who, taste: Taste { loves, likes }, margin }.first_call(cake, from, diners)
     )
     .min()
 }
 
 // How many of the three entries are right about this rival. A blank isn't.
 pub fn Guess.right_entries(self, truth: Rival) -> Int {
-  [@loves == truth.taste.loves, @likes == truth.taste.likes, @hunger == truth.hunger].count(
+  [@loves == truth.taste.loves, @likes == truth.taste.likes, @margin == truth.margin].count(
     is_right => is_right
   )
 }

@@ -22,7 +22,7 @@ test "likes goes through the other two in that order, and round to blank" {
     (Cell.butter, Cell.berry, Cell.burnt),
     (Cell.burnt, Cell.berry, Cell.butter),
   )
-  guess = Guess { loves, hunger: 115 }
+  guess = Guess { loves, margin: 15 }
   expect steps(guess, :likes, 3)
     == [Guess { ..guess, likes: first }, Guess { ..guess, likes: second }, guess]
 }
@@ -30,18 +30,18 @@ test "likes goes through the other two in that order, and round to blank" {
 test "the margin goes through 5, 15 and 25%, and round to blank" {
   guess = each(Guess {}, Guess { loves: :burnt, likes: :berry })
   expect steps(guess, :margin, 4) == [
-    Guess { ..guess, hunger: 105 },
-    Guess { ..guess, hunger: 115 },
-    Guess { ..guess, hunger: 125 },
+    Guess { ..guess, margin: 5 },
+    Guess { ..guess, margin: 15 },
+    Guess { ..guess, margin: 25 },
     guess,
   ]
 }
 
 test "changing loves blanks likes and keeps the margin" {
-  expect steps(Guess { loves: :berry, likes: :burnt, hunger: 115 }, :loves, 1)
-    == [Guess { loves: :butter, hunger: 115 }]
-  expect steps(Guess { loves: :burnt, likes: :berry, hunger: 115 }, :loves, 1)
-    == [Guess { hunger: 115 }]
+  expect steps(Guess { loves: :berry, likes: :burnt, margin: 15 }, :loves, 1)
+    == [Guess { loves: :butter, margin: 15 }]
+  expect steps(Guess { loves: :burnt, likes: :berry, margin: 15 }, :loves, 1)
+    == [Guess { margin: 15 }]
 }
 
 test "likes can't be guessed while loves is blank" {
@@ -53,29 +53,29 @@ fn call_on_stripes(guess: Guess, from: Position) -> Position? {
 }
 
 test call_on_stripes {
-  Guess { loves: :burnt, likes: :berry, hunger: 125 }, 0  => 16
-  Guess { loves: :burnt, likes: :berry }, 0               => 15
-  Guess { loves: :burnt, likes: :butter, hunger: 125 }, 0 => 12
-  Guess { loves: :burnt, hunger: 125 }, 0                 => 12
-  Guess { loves: :burnt }, 0                              => 11
-  Guess { loves: :butter, likes: :berry }, 10             => 26
-  Guess { loves: :butter }, 10                            => 16
-  Guess { loves: :butter }, 59                            => 60
-  Guess { hunger: 105 }, 0                                => none
+  Guess { loves: :burnt, likes: :berry, margin: 25 }, 0  => 16
+  Guess { loves: :burnt, likes: :berry }, 0              => 15
+  Guess { loves: :burnt, likes: :butter, margin: 25 }, 0 => 12
+  Guess { loves: :burnt, margin: 25 }, 0                 => 12
+  Guess { loves: :burnt }, 0                             => 11
+  Guess { loves: :butter, likes: :berry }, 10            => 26
+  Guess { loves: :butter }, 10                           => 16
+  Guess { loves: :butter }, 59                           => 60
+  Guess { margin: 5 }, 0                                 => none
 }
 
 fn right_about_otto(guess: Guess) -> Int {
   guess.right_entries(Rival {
     who: :otto,
     taste: Taste { loves: :berry, likes: :burnt },
-    hunger: 125,
+    margin: 25,
   })
 }
 
 test right_about_otto {
   Guess {}                                => 0
-  Guess { loves: :burnt, likes: :berry, hunger: 115 } => 0
+  Guess { loves: :burnt, likes: :berry, margin: 15 } => 0
   Guess { loves: :butter, likes: :burnt } => 1
-  Guess { loves: :berry, hunger: 125 }    => 2
-  Guess { loves: :berry, likes: :burnt, hunger: 125 } => 3
+  Guess { loves: :berry, margin: 25 }     => 2
+  Guess { loves: :berry, likes: :burnt, margin: 25 } => 3
 }

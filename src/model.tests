@@ -41,7 +41,7 @@ pub fn legend(cell: Cell) -> Text {
 pub fn Model.new(dealt: Game) -> Model {
   Model {
     tastes: [dealt.your_taste] + dealt.rivals.map(rival => rival.taste),
-    margins: [0] + dealt.rivals.map(rival => rival.hunger - 100),
+    margins: [0] + dealt.rivals.map(rival => rival.margin),
     cakes: dealt.servings.map(serving => serving.cake),
   }
 }

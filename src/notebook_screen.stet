@@ -58,7 +58,7 @@ fn entry_value(guessed: Guess, entry: Entry) -> List<Run> {
   value = match entry {
     :loves => guessed.loves.map(topping => plate.legend(topping))
     :likes => guessed.likes.map(topping => plate.legend(topping))
-    :margin => guessed.hunger.map(hunger => List.filled(1, run("share +{hunger - 100}%")))
+    :margin => guessed.margin.map(margin => List.filled(1, run("share +{margin}%")))
   }
 
   value else [run("?", faint)]

@@ -4,23 +4,26 @@ import ./pancake { Pancake, Position, width }
 import ./round { Round }
 import ./taste { Taste }
 
-// How much a rival holds out for, as a percentage of an even share of what remains. At 200 they'd
-// want all of it when two diners are left.
-pub type Hunger = Int where 100 <= it < 200
+// How much more than an even share of what remains a rival holds out for, as a percentage of that
+// share. At 100 they'd want all of it when two diners are left.
+pub type Margin = Int where 0 <= it < 100
 
-pub data Rival { who: Diner, taste: Taste, hunger: Hunger }
+// Those that a game deals, from the least. With these, a player who never calls seldom wins, and
+// one who reads the rivals usually does.
+pub const margins: [Margin; 3] = [5, 15, 25]
 
-// Whether what's behind the blade has reached an even share of what remains, plus this rival's
-// margin.
-pub spec fn has_enough(rival: Rival, cake: Pancake, round: Round) -> Bool {
-  100 * rival.taste.worth(cake.columns[round.last_cut..round.blade]) * round.waiting.size
-    >= rival.hunger * rival.taste.worth(cake.columns[round.last_cut..])
-}
+pub data Rival { who: Diner, taste: Taste, margin: Margin }
 
-// The same for any piece, with this many diners left.
+// Whether this piece is worth an even share of what remains plus this rival's margin, with this
+// many diners left.
 pub spec fn would_take(rival: Rival, cake: Pancake, from: Int, to: Int, diners: Int) -> Bool {
   100 * rival.taste.worth(cake.columns[from..to]) * diners
-    >= rival.hunger * rival.taste.worth(cake.columns[from..])
+    >= (100 + rival.margin) * rival.taste.worth(cake.columns[from..])
+}
+
+// Whether they'd take what's behind the blade.
+pub spec fn has_enough(rival: Rival, cake: Pancake, round: Round) -> Bool {
+  would_take(rival, cake, round.last_cut, round.blade, round.waiting.size)
 }
 
 pub fn Rival.is_calling(self, cake: Pancake, round: Round) -> Bool {
@@ -53,11 +56,11 @@ pub fn Rival.temptation(self, cake: Pancake, round: Round) -> Int {
 
 fn Rival.temptation_of(self, offered: Int, remaining: Int, diners: Int) -> Int {
   require offered >= 0 and remaining >= 0 and diners >= 0
-  claim (result >= 100) == (100 * offered * diners >= @hunger * remaining)
+  claim (result >= 100) == (100 * offered * diners >= (100 + @margin) * remaining)
 
   // If nothing that remains is worth having, there's nothing to wait for.
   if remaining == 0 { return 100 }
-  100 * 100 * offered * diners / (remaining * @hunger)
+  100 * 100 * offered * diners / (remaining * (100 + @margin))
 }
 
 // Where the smallest piece that this rival would call for ends, if it starts at `from` and this

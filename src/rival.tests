@@ -1,7 +1,7 @@
 import ./pancake { Cell }
 import ./samples { after_cut, striped }
 
-const otto = Rival { who: :otto, taste: Taste { loves: :berry, likes: :butter }, hunger: 100 }
+const otto = Rival { who: :otto, taste: Taste { loves: :berry, likes: :butter }, margin: 0 }
 
 // Where the blade is when this rival calls, if nobody else does.
 fn call_position(rival: Rival, cake: Pancake, take round: Round) -> Int {
@@ -9,10 +9,10 @@ fn call_position(rival: Rival, cake: Pancake, take round: Round) -> Int {
   round.blade
 }
 
-test "a rival calls at an even share, and a hungrier one waits longer" {
+test "a rival calls at an even share, and one with a margin waits longer" {
   cake = striped([Cell.plain; 6])
   expect call_position(otto, cake, Round.new(0)) == 15
-  expect call_position(Rival { ..otto, hunger: 140 }, cake, Round.new(0)) == 21
+  expect call_position(Rival { ..otto, margin: 40 }, cake, Round.new(0)) == 21
 }
 
 test "a rival calls sooner on what they love, and waits through what they loathe" {
@@ -44,9 +44,9 @@ test "a rival who has a piece doesn't call again" {
 test "where a rival will call can be worked out beforehand" (
   kinds: [Cell; 6],
   taste: Taste,
-  hunger: Hunger,
+  margin: Margin,
 ) {
-  rival = Rival { ..otto, taste, hunger }
+  rival = Rival { ..otto, taste, margin }
   cake = striped(kinds)
   for round in [Round.new(0), after_cut(10, :you), after_cut(45, :you), after_cut(59, :you)] {
     expect rival.first_call(cake, round.last_cut, round.waiting.size)

@@ -4,7 +4,7 @@ import ./samples { after_cut, knife_at }
 import ./taste { Taste }
 
 fn berry_lover(who: Diner) -> Rival {
-  Rival { who, taste: Taste { loves: :berry, likes: :butter }, hunger: 115 }
+  Rival { who, taste: Taste { loves: :berry, likes: :butter }, margin: 15 }
 }
 
 fn covered_in(cell: Cell) -> Pancake {
@@ -39,7 +39,7 @@ test "the same temptation shows more on Pip than on Mabel, and least on Otto" {
 test "fidgeting is never a bluff, since each mood waits until the call is that near" {
   (who, starts) =
     each((Diner.pip, [5, 9, 14]), (Diner.mabel, [9, 13, 17]), (Diner.otto, [12, 16, 18]))
-  rival = Rival { ..berry_lover(who), hunger: 125 }
+  rival = Rival { ..berry_lover(who), margin: 25 }
   for blade in 0..=19 {
     shown = mood(rival, covered_in(:plain), knife_at(blade))
     expect Int(shown) == starts.count(start => start <= blade)
