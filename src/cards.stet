@@ -1,7 +1,7 @@
 // The row of diners below the pancake: the player's tastes, and each rival's fidgeting and past
 // choices, with the player's guess about them.
 import extra/tui { Frame, Run, Style }
-import ./diner { Diner }
+import ./diner { Diner, RivalName }
 import ./game { Game, Serving }
 import ./guess { Guess }
 import ./notebook { Notebook }
@@ -46,10 +46,11 @@ const eating = Pose {
   style: faint,
 }
 
-table hair(who: Diner) -> Str {
-  :you or :mabel => " @@@@@ "
-  :otto          => "_|===|_"
-  :pip           => "  \\|/  "
+table hair(who: RivalName) -> Str {
+  :mabel => " @@@@@ "
+  :otto  => "_|===|_"
+  :pip   => "  \\|/  "
+  :you   => panic("only rivals have portraits")
 }
 
 pub fn draw(edit frame: Frame, current: Game, book: Notebook) {

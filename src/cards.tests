@@ -1,4 +1,5 @@
 // These tests read every screen of whole games, and compare it with the plain model.
+import ./diner { rival_names }
 import ./game { Length }
 import ./model { Model, legend }
 import ./player { Player, after_keeping_quiet, lengths, play_along, rest, started }
@@ -39,7 +40,7 @@ test "your card shows your own tastes" {
 
 test "a rival's card shows your guess about them, clear of their hands" {
   for_each_play_screen(each(0..3), 8, (player, plain) => {
-    for who in Diner.all[1..] {
+    for who in rival_names {
       left = edges[Int(who)]
       expect player.text(19, left, left + 7) != "" and player.text(19, left + 7, left + 8) == ""
       expect player.text(19, left + 8, left + 21) == plain.notes[Int(who)].summary()
@@ -65,7 +66,7 @@ fn expected_choices(plain: Model, who: Diner) -> List<Text> {
 test "a rival's card lists their own last three pieces, with their toppings and widths" {
   for_each_play_screen(each(0..3), each(lengths), (player, plain) => {
     var listed = 0
-    for who in Diner.all[1..] {
+    for who in rival_names {
       expected = expected_choices(plain, who).first_items(3)
       listed += expected.size
       for at in 0..3 {
@@ -86,7 +87,8 @@ test "a rival's card lists their own last three pieces, with their toppings and 
 
 test "pieces 11, 10 and 9 line up on the cards" {
   var player = after_keeping_quiet(1, pancakes: 11, length: 12)
-  for left in edges[1..4] {
+  for who in rival_names {
+    left = edges[Int(who)]
     expect [20, 21, 22].map(row => player.text(row, left, left + 5)) == ["#11 ●", "#10 ●", "#9 ●"]
   }
 }
@@ -147,7 +149,8 @@ test "rivals fidget more and more until one of them calls" {
 
 test "each rival has their own hair" {
   player = Player.new(1)
-  expect edges[1..4].map(left => player.text(17, left, left + 7)) == ["@@@@@", "_|===|_", `\|/`]
+  lefts = rival_names.map(who => edges[Int(who)])
+  expect lefts.map(left => player.text(17, left, left + 7)) == ["@@@@@", "_|===|_", `\|/`]
 }
 
 test "a drumming rival's hands take turns as the knife moves" {

@@ -1,6 +1,6 @@
 // A whole game: the diners' tastes, the stack of pancakes and the scores.
 import random { Rng }
-import ./diner { Diner }
+import ./diner { Diner, rival_names }
 import ./pancake { Pancake }
 import ./rival { Rival, margins }
 import ./round { Piece, Round }
@@ -42,7 +42,7 @@ pub type Game {
   // No rival can call in your name.
   claim every rival in @rivals { rival.who != :you }
   // Each of the other seats has one rival.
-  claim @rivals.size == 3 and every seat, rival in @rivals { Int(rival.who) == seat + 1 }
+  claim @rivals.size == 3 and every at, rival in @rivals { rival.who == rival_names[at] }
   // The notebook offers every margin that a rival can have.
   claim every rival in @rivals { margins.has(rival.margin) }
   // Nobody's tastes change during a game.
@@ -90,11 +90,11 @@ fn deal_diners(edit rng: Rng) -> (Taste, List<Rival>) {
   tastes = taste.shuffled(edit rng)
   var dealt = copy margins
   rng.shuffle(edit dealt)
-  rivals: List<Rival> = [
-    Rival { who: :mabel, taste: tastes[1], margin: dealt[0] },
-    Rival { who: :otto, taste: tastes[2], margin: dealt[1] },
-    Rival { who: :pip, taste: tastes[3], margin: dealt[2] },
-  ]
+  rivals = List.filled_by(rival_names.size, at => Rival {
+    who: rival_names[at],
+    taste: tastes[1 + at],
+    margin: dealt[at],
+  })
 
   (tastes[0], rivals)
 }
@@ -160,7 +160,7 @@ fn Game.callers(self, serving: Serving, are_you_calling: Bool) -> List<Diner> {
     result.has(rival.who) == rival.is_calling(serving.cake, serving.round)
   }
 
-  var callers =
+  var callers: List<Diner> =
     @rivals.filter(rival => rival.is_calling(serving.cake, serving.round)).map(rival => rival.who)
   if are_you_calling { callers.push(:you) }
   callers

@@ -141,8 +141,10 @@ test "the best piece is the best of all the ticks on which you could start calli
 
 // Whether what's behind the blade is an even share of what remains, to your taste.
 fn is_even_share(game: Game) -> Bool {
-  you = Rival { who: :you, taste: game.your_taste, margin: 0 }
-  you.is_calling(game.serving().cake, game.serving().round)
+  now = game.serving().round
+  columns = game.serving().cake.columns
+  offered = game.your_taste.worth(columns[now.last_cut..now.blade])
+  offered * now.waiting.size >= game.your_taste.worth(columns[now.last_cut..])
 }
 
 fn is_rival_close(game: Game) -> Bool {

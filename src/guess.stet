@@ -1,5 +1,5 @@
 // What the player has guessed about one rival.
-import ./diner { Diner }
+import ./diner { RivalName }
 import ./pancake { Cell, Pancake, Position, width }
 import ./rival { Margin, Rival, margins }
 import ./taste { Taste }
@@ -63,7 +63,7 @@ pub spec fn is_earliest_call(guess: Guess, cake: Pancake, from: Int, to: Int, di
 // there's none.
 pub fn Guess.earliest_call(
   self,
-  who: Diner,
+  who: RivalName,
   cake: Pancake,
   from: Position,
   diners: Int,

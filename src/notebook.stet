@@ -1,32 +1,24 @@
 // The player's guesses about all three rivals, and what they mean on a pancake. Nothing here is
 // given a Game or a Rival, so it can't give away anyone's real tastes.
-import ./diner { Diner }
+import ./diner { Diner, RivalName, rival_index, rival_names }
 import ./game { Serving }
 import ./guess { Entry, Guess }
 import ./pancake { Position, width }
 
-pub const rivals = [Diner.mabel, :otto, :pip]
-
 pub type Notebook { guesses: [Guess; 3] }
 
-// The entry that's chosen. `seat` is a position in `rivals`.
-pub data Cursor { seat: Seat = 0, entry: Entry = :loves }
-
-pub type Seat = Int where 0 <= it < 3
+// The entry that's chosen.
+pub data Cursor { who: RivalName = :mabel, entry: Entry = :loves }
 
 pub fn Notebook.new() -> Notebook { Notebook { guesses: [Guess {}; 3] } }
 
-pub fn Notebook.about(self, who: Diner) -> Guess {
-  require who != :you
+pub fn Notebook.about(self, who: RivalName) -> Guess { @guesses[rival_index(who)] }
 
-  @guesses[Int(who) - 1]
+pub fn Notebook.can_step(self, cursor: Cursor) -> Bool { @about(cursor.who).can_step(cursor.entry) }
+
+pub fn Notebook.step(edit self, cursor: Cursor) {
+  @guesses[rival_index(cursor.who)].step(cursor.entry)
 }
-
-pub fn Notebook.can_step(self, cursor: Cursor) -> Bool {
-  @guesses[cursor.seat].can_step(cursor.entry)
-}
-
-pub fn Notebook.step(edit self, cursor: Cursor) { @guesses[cursor.seat].step(cursor.entry) }
 
 // Where the blade will be when this diner calls, if the player's guess is right. Their mark is
 // above the column just before that.
@@ -59,7 +51,7 @@ pub fn Notebook.marked_width(self, serving: Serving, place: Size) -> Int? {
 // Rivals go across the page and entries go down it. The cursor goes round at each edge.
 pub fn Cursor.moved(self, across: Int, down: Int) -> Cursor {
   Cursor {
-    seat: (@seat + across).floor_mod(rivals.size),
+    who: rival_names[(rival_index(@who) + across).floor_mod(rival_names.size)],
     entry: Entry.all[(Int(@entry) + down).floor_mod(Entry.all.size)],
   }
 }

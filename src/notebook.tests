@@ -107,5 +107,5 @@ test "there's a mark on the last column if that's all that's left, and none afte
   player.write_truth()
   (column, expected) = each((59, some(60)), (60, none))
   serving = Serving { cake: player.state.game.serving().cake, round: after_cut(column, :you) }
-  expect rivals.all(who => player.state.notebook.mark(who, serving) == expected)
+  expect rival_names.all(who => player.state.notebook.mark(who, serving) == expected)
 }

@@ -2,7 +2,7 @@
 // Game, so that it can't give away anyone's real tastes.
 import extra/tui { Frame, Run, Style }
 import ./cards
-import ./diner { Diner }
+import ./diner { RivalName, rival_index, rival_names }
 import ./game { Serving }
 import ./guess { Entry, Guess }
 import ./notebook { Cursor, Notebook }
@@ -22,12 +22,12 @@ pub fn draw(edit frame: Frame, book: Notebook, cursor: Cursor, servings: [Servin
   frame.put(1, 0, "Notebook", strong)
   paint.put_right(edit frame, paint.columns - 1, 0, [run("Guess your rivals' tastes", faint)])
   length = servings.size
-  for seat, who in notebook.rivals {
-    left = 1 + seat * column_spacing
+  for who in rival_names {
+    left = 1 + rival_index(who) * column_spacing
     frame.put(left, heading_row, "─".repeat(column_width(length)), faint)
     frame.put(left, heading_row, "{who.title} ", paint.diner_style(who))
     for at, entry in Entry.all {
-      is_chosen = cursor.seat == seat and cursor.entry == entry
+      is_chosen = cursor == Cursor { who, entry }
       line = [entry_title(entry, is_chosen), run(" ")] + entry_value(book.about(who), entry)
       frame.put_row(left, heading_row + 1 + at, line)
     }
@@ -65,7 +65,7 @@ fn entry_value(guessed: Guess, entry: Entry) -> List<Run> {
 }
 
 // This rival's pieces of the finished pancakes, newest first, and how many the guess accounts for.
-fn draw_checks(edit frame: Frame, left: Int, book: Notebook, who: Diner, servings: [Serving]) {
+fn draw_checks(edit frame: Frame, left: Int, book: Notebook, who: RivalName, servings: [Serving]) {
   length = servings.size
   width_column = column_width(length) - "Guess".size
   frame.put(left, checks_row, "Pieces taken", faint)

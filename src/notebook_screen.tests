@@ -5,7 +5,7 @@ import ./player {
 }
 
 // This rival's three entries, with a > before the one that's chosen.
-fn Player.entries(self, who: Diner) -> List<Text> {
+fn Player.entries(self, who: RivalName) -> List<Text> {
   List.filled_by(3, at => @notebook_line(who, 3 + at))
 }
 
@@ -17,7 +17,7 @@ fn opened() -> Player {
 
 test "the notebook starts blank, at Mabel's loves" {
   player = opened()
-  expect Diner.all[1..].all(who => player.notebook_line(who, 2).starts_with("{who.title} ─"))
+  expect rival_names.all(who => player.notebook_line(who, 2).starts_with("{who.title} ─"))
   expect player.entries(:mabel) == ["> Loves ?", "Likes ?", "Margin ?"]
   expect player.entries(:otto) == ["Loves ?", "Likes ?", "Margin ?"]
   expect player.entries(:pip) == ["Loves ?", "Likes ?", "Margin ?"]
@@ -28,7 +28,7 @@ test "the arrows choose one entry, and go round at the edges" {
   (key, across, down) = each((right_key, 1, 0), (left_key, 2, 0), (down_key, 0, 1), (up_key, 0, 2))
   for presses in 1..=4 {
     player.press(key)
-    who = Diner.all[1 + presses * across % 3]
+    who = rival_names[presses * across % 3]
     expect player.entries(who)[presses * down % 3].starts_with(">")
     expect player.screen.count(">") == 1
   }
@@ -127,18 +127,18 @@ fn Player.row_of_counts(self) -> Int {
 }
 
 // The rows for this rival's pieces that have anything in them.
-fn Player.checks(self, who: Diner) -> List<Text> {
+fn Player.checks(self, who: RivalName) -> List<Text> {
   List.filled_by(@row_of_counts() - 8, at => @notebook_line(who, 8 + at)).filter(line => line != "")
 }
 
 // Those rows from each piece's size on.
-fn Player.widths(self, who: Diner) -> List<Text> {
+fn Player.widths(self, who: RivalName) -> List<Text> {
   @checks(who).map(line => line.words().list()[4..].join(" "))
 }
 
-fn Player.match_count(self, who: Diner) -> Text { @notebook_line(who, @row_of_counts()) }
+fn Player.match_count(self, who: RivalName) -> Text { @notebook_line(who, @row_of_counts()) }
 
-fn expected_checks(plain: Model, who: Diner) -> List<Text> {
+fn expected_checks(plain: Model, who: RivalName) -> List<Text> {
   var lines = List<Text>()
   for number, pieces in plain.shared {
     for place, piece in pieces {
@@ -160,7 +160,7 @@ test "the notebook lists every piece, with just the widths and counts that your 
   play_along(each(0..5), each(lengths), (scene, player, plain) => {
     if scene != :notebook { return }
     expect explanation.lines().all(line => player.screen.contains(line))
-    for who in Diner.all[1..] {
+    for who in rival_names {
       expected = expected_checks(plain, who)
       counted = expected.count(line => line.count("↔") == 2)
       matching = expected.count(line => line.ends_with("✓"))
@@ -191,7 +191,7 @@ test "before the twelfth pancake, eleven pieces fit with their widths and the co
 
   player.write_truth()
   player.press("g")
-  for who in Diner.all[1..] {
+  for who in rival_names {
     plain.notes[Int(who)] = plain.truth(who)
     lines = player.checks(who)
     expect lines == expected_checks(plain, who)

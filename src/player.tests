@@ -2,7 +2,7 @@
 import extra/term_ui as ui
 import extra/tui { Frame }
 import ./app { App, Phase }
-import ./diner { Diner }
+import ./diner { RivalName, rival_index, rival_names }
 import ./game { Length }
 import ./model { Model, Note, Plan }
 import ./pace { Pace }
@@ -178,14 +178,14 @@ pub fn Player.marks(self) -> Text {
 pub fn Player.is_in_notebook(self) -> Bool { @text(0).starts_with("Notebook") }
 
 // What's in this rival's column of the notebook, in a row of the screen.
-pub fn Player.notebook_line(self, who: Diner, row: Int) -> Text {
-  left = 27 * (Int(who) - 1)
+pub fn Player.notebook_line(self, who: RivalName, row: Int) -> Text {
+  left = 27 * rival_index(who)
   @text(row, left, left + 26)
 }
 
 // Opens the notebook, changes this rival's entries to these, and goes back.
-pub fn Player.write(edit self, who: Diner, note: Note) {
-  @press("g{right_key.repeat(Int(who) - 1)}")
+pub fn Player.write(edit self, who: RivalName, note: Note) {
+  @press("g{right_key.repeat(rival_index(who))}")
   values = [
     note.loves.map(cell => model.legend(cell)),
     note.likes.map(cell => model.legend(cell)),
@@ -208,7 +208,7 @@ pub fn Player.write(edit self, who: Diner, note: Note) {
 
 pub fn Player.write_truth(edit self) {
   plain = Model.new(@state.game)
-  for who in Diner.all[1..] { @write(who, plain.truth(who)) }
+  for who in rival_names { @write(who, plain.truth(who)) }
 }
 
 // What should be on the screen.
@@ -248,7 +248,7 @@ fn change_guesses(
   turn: Int,
   check: fn(Scene, Player, Model),
 ) {
-  for who in Diner.all[1..] {
+  for who in rival_names {
     truth = plain.truth(who)
     loathes = plain.ranking(who)[2]
     notes = [

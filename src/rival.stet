@@ -1,5 +1,5 @@
 // When a computer diner calls. A Rival holds only their own tastes, and a Round holds nobody's.
-import ./diner { Diner }
+import ./diner { RivalName }
 import ./pancake { Pancake, Position, width }
 import ./round { Round }
 import ./taste { Taste }
@@ -12,7 +12,7 @@ pub type Margin = Int where 0 <= it < 100
 // one who reads the rivals usually does.
 pub const margins: [Margin; 3] = [5, 15, 25]
 
-pub data Rival { who: Diner, taste: Taste, margin: Margin }
+pub data Rival { who: RivalName, taste: Taste, margin: Margin }
 
 // Whether this piece is worth an even share of what remains plus this rival's margin, with this
 // many diners left.

@@ -1,5 +1,5 @@
 // What a rival gives away without meaning to. None of this changes when they call.
-import ./diner { Diner }
+import ./diner { RivalName }
 import ./pancake { Pancake }
 import ./rival { Rival }
 import ./round { Round }
@@ -7,13 +7,14 @@ import ./round { Round }
 pub type Mood = relaxed | watchful | restless | on_edge
 pub type Reaction = delight | disgust
 
-// How tempted a diner has to be before each mood shows. They call at 100.
+// How tempted a rival has to be before each mood shows. They call at 100.
 data Nerves { watchful: Int, restless: Int, on_edge: Int }
 
-table nerves(who: Diner) -> Nerves {
-  :you or :mabel => Nerves { watchful: 45, restless: 68, on_edge: 86 }
-  :otto          => Nerves { watchful: 62, restless: 82, on_edge: 93 }
-  :pip           => Nerves { watchful: 25, restless: 48, on_edge: 72 }
+table nerves(who: RivalName) -> Nerves {
+  :mabel => Nerves { watchful: 45, restless: 68, on_edge: 86 }
+  :otto  => Nerves { watchful: 62, restless: 82, on_edge: 93 }
+  :pip   => Nerves { watchful: 25, restless: 48, on_edge: 72 }
+  :you   => panic("only rivals fidget")
 }
 
 // A rival reacts to this many of the columns that the knife has just passed, if they have enough of

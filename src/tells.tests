@@ -1,9 +1,10 @@
 import random
+import ./diner { Diner, rival_names }
 import ./pancake { Cell, width }
 import ./samples { after_cut, knife_at }
 import ./taste { Taste }
 
-fn berry_lover(who: Diner) -> Rival {
+fn berry_lover(who: RivalName) -> Rival {
   Rival { who, taste: Taste { loves: :berry, likes: :butter }, margin: 15 }
 }
 
@@ -14,7 +15,7 @@ fn covered_in(cell: Cell) -> Pancake {
 test "a rival starts relaxed, only gets tenser, and is on edge when they call" (seed: Int) {
   var rng = random.new(seed)
   cake = pancake.bake(edit rng)
-  for who in [Diner.mabel, :otto, :pip] {
+  for who in rival_names {
     rival = berry_lover(who)
     var round = Round.new(0), latest = mood(rival, cake, round)
     expect latest == :relaxed
