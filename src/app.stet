@@ -39,8 +39,9 @@ pub type App {
   claim every method { @game.length == (old @game).length }
   // A call is only ever pending for a piece that you could take.
   claim if @is_calling { can_call(@game, @phase) }
-  // Guesses last all game, and the notebook is never open once the knife has started.
+  // Guesses last all game.
   claim every method except [step_entry, play_again] { @notebook == old @notebook }
+  // The notebook is only open while a knife waits to start or over a table, until the game is over.
   claim if @cursor is not none { @phase is :ready | :table(_) and not @game.is_over() }
   // What's on the screen suits the state of the game, so no table is shown early.
   claim match @phase {

@@ -1,7 +1,9 @@
-// When the knife ticks and when a rest ends, on a machine that may hold the program up.
+// Times the knife's beats, on a machine that may hold the program up. A beat is a tick or the end
+// of a rest.
 //
 // The library handles a due timer before the keys that are waiting, though they were pressed for
-// the screen before it. This module puts the keys first.
+// the screen before it. So each beat is remembered, and is taken back if keys.stet then brings such
+// a key.
 import extra/term_ui as ui
 import ./app { App }
 
@@ -14,18 +16,18 @@ const stall_time = 50ms
 // Just after a stall, the library may not have read the waiting keys yet. It gets this long to.
 const reading_time = 1ms
 
-// How far the wait for one tick, or for one rest, has got. Each stall moves it on a stage, so no
-// run of stalls can make it last for ever.
+// How far the wait for one beat has got. Each stall moves it on a stage, so no run of stalls can
+// make it last for ever.
 type Stage = started | started_again | reading_keys
 
-// A tick or the end of a rest, with when it happened and the state before it.
-data Step { at: Duration, before: App }
+// When a beat happened, and the state before it.
+data Beat { at: Duration, before: App }
 
 pub type Pace {
   // Timers are named by this, so changing it starts a new one.
   timer_number: Int = 0,
   stage: Stage = :started,
-  latest: Step? = none,
+  latest: Beat? = none,
 }
 
 pub fn Pace.new() -> Pace { Pace {} }
@@ -46,7 +48,7 @@ pub fn Pace.keep(edit self, edit state: App) {
     :started_again if has_stalled => @begin(:reading_keys)
     else => {
       @begin(:started)
-      @step(edit state)
+      @play_beat(edit state)
     }
   }
 }
@@ -60,27 +62,27 @@ pub fn Pace.stop(edit self) {
 // Ctrl-Z is a pause that ends at `fg`. The library's timers stand still until then, so the wait
 // that begins here is still whole when the player comes back.
 pub fn Pace.suspend(edit self, edit state: App) {
-  _ = @take_back_unseen_step(edit state)
+  _ = @take_back_unseen_beat(edit state)
   @begin(:started)
 }
 
-// If this key was waiting at a step, this takes the step back, calls `press`, and steps again
-// unless that has stopped the knife. For any other key, it returns false.
+// If this key was waiting at a beat, this takes the beat back, calls `press`, and plays the beat
+// again unless that has stopped the knife. For any other key, it returns false.
 pub fn Pace.put_key_first(edit self, edit state: App, press: fn(edit App)) -> Bool {
-  if not @take_back_unseen_step(edit state) { return false }
+  if not @take_back_unseen_beat(edit state) { return false }
 
   press(edit state)
-  if state.is_knife_running() { @step(edit state) }
+  if state.is_knife_running() { @play_beat(edit state) }
   true
 }
 
-// A key that comes in the same instant as a step was waiting, and the step hasn't been drawn.
-// Returns whether there was such a step to take back.
-fn Pace.take_back_unseen_step(edit self, edit state: App) -> Bool {
-  step = @latest.take() else return false
-  if step.at != ui.elapsed() { return false }
+// A key that comes in the same instant as a beat was waiting, and the beat hasn't been drawn.
+// Returns whether there was such a beat to take back.
+fn Pace.take_back_unseen_beat(edit self, edit state: App) -> Bool {
+  beat = @latest.take() else return false
+  if beat.at != ui.elapsed() { return false }
 
-  state = step.before
+  state = beat.before
   true
 }
 
@@ -89,7 +91,7 @@ fn Pace.begin(edit self, stage: Stage) {
   @stage = stage
 }
 
-fn Pace.step(edit self, edit state: App) {
-  @latest = Step { at: ui.elapsed(), before: state }
+fn Pace.play_beat(edit self, edit state: App) {
+  @latest = Beat { at: ui.elapsed(), before: state }
   if state.phase == :resting { state.end_rest() } else { state.tick() }
 }

@@ -176,12 +176,12 @@ test "even if every timer is late, every pancake comes to an end" (
   seed: Int,
   late_by: [Millis; 5],
 ) {
-  var player = started(seed), steady = started(seed), steps = 0
+  var player = started(seed), steady = started(seed), beats = 0
   while player.state.phase is :gliding | :resting {
-    player.struggle_on(Duration.from_ms(late_by[steps % late_by.size]))
+    player.struggle_on(Duration.from_ms(late_by[beats % late_by.size]))
     steady.wait_for_next()
     expect player.screen == steady.screen
-    steps += 1
+    beats += 1
   }
 }
 
@@ -325,7 +325,7 @@ test "a pause outlasts Ctrl-Z" {
 
 type Stalls = Int where 0 <= it <= 2
 type Lateness = Int where -1500 <= it <= 100
-type StepNumber = Int where 0 <= it <= 70
+type BeatNumber = Int where 0 <= it <= 70
 
 data Stop {
   stalls_before: Stalls,
@@ -337,12 +337,12 @@ data Stop {
 test "whenever Ctrl-Z comes, the screen stays for a whole new wait, and the same calls get the same" (
   seed: Int,
   stops: [Stop; 7],
-  call_at: StepNumber,
+  call_at: BeatNumber,
 ) {
-  var player = started(seed), steady = started(seed), steps = 0
+  var player = started(seed), steady = started(seed), beats = 0
   while steady.state.phase is :gliding | :resting {
-    stop = stops[steps % stops.size]
-    call = if steps == call_at { " " } else { "" }
+    stop = stops[beats % stops.size]
+    call = if beats == call_at { " " } else { "" }
     for _ in 0..stop.stalls_before { player.hold_up(500ms) }
     due = player.session.next_timeout() else panic("no timer is running")
     player.press_during_stall(call + ctrl_z, max(due + Duration.from_ms(stop.late_by), 1us))
@@ -354,7 +354,7 @@ test "whenever Ctrl-Z comes, the screen stays for a whole new wait, and the same
     player.expect_wait(if steady.state.phase == :resting { rest } else { tick })
     steady.wait_for_next()
     expect player.screen == steady.screen and player.state.game == steady.state.game
-    steps += 1
+    beats += 1
   }
 }
 

@@ -36,25 +36,25 @@ test "in a window that's too small, q works and the game's keys don't" {
 
 test "no mix of keys, waits and resizes breaks the game" (
   seed: Int,
-  steps: List<u8>,
+  actions: List<u8>,
   has_stalls: Bool,
 ) {
   game_keys = ["\r", "\r", "\r", " ", " ", "s", "pp", "p", "??", "?", "n", left_key, right_key]
   keys = game_keys[..] + ["g", "g ", down_key]
   var player = Player.new(seed)
   tastes = Diner.all.map(who => player.state.game.taste_of(who))
-  for step in steps.first_items(60) {
-    match step % 20 {
-      16 | 19 => player.wait_ticks(step / 32)
+  for action in actions.first_items(60) {
+    match action % 20 {
+      16 | 19 => player.wait_ticks(action / 32)
       17 => {
         // A key and a timer arrive together, on time or after a stall.
         due = player.session.next_timeout() else 0ms
-        player.press_during_stall(keys[step / 16], if has_stalls { due + rest } else { due })
+        player.press_during_stall(keys[action / 16], if has_stalls { due + rest } else { due })
       }
       18 => player.session.resize(
-        if step < 200 { (80 + step / 16, 24) } else { (Int(step) - 200, 3) }
+        if action < 200 { (80 + action / 16, 24) } else { (Int(action) - 200, 3) }
       )
-      else => player.press(keys[step % 20])
+      else => player.press(keys[action % 20])
     }
 
     expect Diner.all.map(who => player.state.game.taste_of(who)) == tastes
