@@ -3,13 +3,11 @@
 import extra/tui { Frame, Run, Style }
 import ./diner { Diner, RivalName }
 import ./game { Game, Serving }
-import ./guess { Guess }
 import ./notebook { Notebook }
 import ./paint { faint, run }
-import ./pancake { Pancake }
 import ./plate
 import ./rival { Rival }
-import ./round { Piece }
+import ./shorthand
 import ./tells { Mood }
 
 const top = 16
@@ -66,7 +64,7 @@ pub fn draw(edit frame: Frame, current: Game, book: Notebook) {
     left = 2 + your_width + gap + at * (rival_width + gap)
     draw_heading(edit frame, left, rival_width, current, rival.who)
     draw_portrait(edit frame, left, rival, current.serving())
-    frame.put_row(left + 8, top + 3, guess_line(book.about(rival.who)))
+    frame.put_row(left + 8, top + 3, shorthand.guess_line(book.about(rival.who)))
     draw_choices(edit frame, left, current, rival.who)
   }
 }
@@ -110,35 +108,14 @@ fn pose_of(rival: Rival, serving: Serving) -> Pose {
   }
 }
 
-// Loves, likes and margin, as in "● > ■ +15%".
-pub fn guess_line(guessed: Guess) -> List<Run> {
-  blank = run("?", faint)
-  [
-    guessed.loves.map(topping => plate.swatch(topping)) else blank,
-    run(" > ", faint),
-    guessed.likes.map(topping => plate.swatch(topping)) else blank,
-    guessed.margin.map(margin => run(" +{margin}%")) else run(" +?%", faint),
-  ]
-}
-
 // The diner's latest pieces, newest first.
 fn draw_choices(edit frame: Frame, left: Int, current: Game, who: Diner) {
   var shown = 0
   for number, serving in reverse current.servings {
     if shown == choices_shown { return }
     piece = serving.round.piece_of(who) else continue
-    frame.put_row(left, top + 4 + shown, choice_line(number, current.length, serving.cake, piece))
+    line = shorthand.choice_line(number, current.length, serving.cake, piece)
+    frame.put_row(left, top + 4 + shown, line)
     shown += 1
   }
 }
-
-// The pancake's number, the toppings, and how many columns the diner waited for. Leftovers weren't
-// a choice, so they say so.
-pub fn choice_line(number: Int, length: Int, cake: Pancake, piece: Piece) -> List<Run> {
-  size = if piece.callers.is_empty() { " rest" } else { " ↔{piece.to - piece.from}" }
-  label = "#{number + 1}".pad_start(1 + digits(length))
-  [run("{label} ", faint)] + plate.topping_counts(cake, piece) + [run(size, faint)]
-}
-
-// How many digits to leave room for, so that the pieces of a game this long line up.
-pub fn digits(length: Int) -> Size { "{length}".size }

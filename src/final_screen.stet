@@ -1,13 +1,13 @@
 // The screen at the end of a game: who won, what everyone's tastes were, and what the player
 // guessed.
 import extra/tui { Frame, Run }
-import ./cards
 import ./diner { Diner }
 import ./game { Game, Length }
 import ./guess { Entry }
 import ./notebook { Notebook }
 import ./paint { faint, run, strong }
 import ./plate
+import ./shorthand
 
 const scores_row = 5
 const tastes_row = 13
@@ -72,7 +72,7 @@ fn draw_tastes(edit frame: Frame, row: Int, current: Game, book: Notebook, who: 
   }
 
   if current.rivals.first_where(rival => rival.who == who) is some(rival) {
-    frame.put(58, row, "share +{rival.margin}%", paint.usual)
-    frame.put_row(guess_column, row, cards.guess_line(book.about(who)))
+    frame.put_row(58, row, shorthand.margin_line(rival.margin))
+    frame.put_row(guess_column, row, shorthand.guess_line(book.about(who)))
   }
 }

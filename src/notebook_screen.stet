@@ -1,13 +1,13 @@
 // The screen on which the player writes down their guesses and checks them. It isn't given the
 // Game, so that it can't give away anyone's real tastes.
 import extra/tui { Frame, Run, Style }
-import ./cards
 import ./diner { RivalName, rival_index, rival_names }
 import ./game { Serving }
 import ./guess { Entry, Guess }
 import ./notebook { Cursor, Notebook }
 import ./paint { faint, run, strong }
 import ./plate
+import ./shorthand
 
 const column_spacing = 27
 const heading_row = 2
@@ -38,7 +38,7 @@ pub fn draw(edit frame: Frame, book: Notebook, cursor: Cursor, servings: [Servin
   for at, line in explanation.lines() { frame.put(1, explanation_row(length) + at, line, faint) }
 }
 
-fn column_width(length: Int) -> Int { 23 + cards.digits(length) }
+fn column_width(length: Int) -> Int { 23 + shorthand.digits(length) }
 
 // The last pancake's pieces are never listed, which leaves a blank row above the count. A long game
 // can't spare it.
@@ -58,7 +58,7 @@ fn entry_value(guessed: Guess, entry: Entry) -> List<Run> {
   value = match entry {
     :loves => guessed.loves.map(topping => plate.legend(topping))
     :likes => guessed.likes.map(topping => plate.legend(topping))
-    :margin => guessed.margin.map(margin => List.filled(1, run("share +{margin}%")))
+    :margin => guessed.margin.map(margin => shorthand.margin_line(margin))
   }
 
   value else [run("?", faint)]
@@ -77,7 +77,7 @@ fn draw_checks(edit frame: Frame, left: Int, book: Notebook, who: RivalName, ser
       else panic("every diner gets a piece")
     piece = serving.round.pieces[place]
     row += 1
-    frame.put_row(left, row, cards.choice_line(number, length, serving.cake, piece))
+    frame.put_row(left, row, shorthand.choice_line(number, length, serving.cake, piece))
 
     width = book.marked_width(serving, place) else continue
     is_match = width == piece.to - piece.from
