@@ -71,7 +71,7 @@ pub fn draw(edit frame: Frame, current: Game, book: Notebook) {
 
 fn draw_heading(edit frame: Frame, left: Int, width: Int, current: Game, who: Diner) {
   frame.put(left, top, "─".repeat(width), faint)
-  frame.put_row(left, top, [paint.name(who), run(" ")])
+  frame.put_row(left, top, [paint.name(who)])
   paint.put_right(edit frame, left + width, top, [run(" {current.score(who)}", paint.strong)])
 }
 

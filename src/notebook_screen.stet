@@ -40,15 +40,14 @@ pub fn draw(edit frame: Frame, book: Notebook, cursor: Cursor, servings: [Servin
 
 fn column_width(length: Int) -> Int { 23 + shorthand.digits(length) }
 
-// The last pancake's pieces are never listed, which leaves a blank row above the count. A long game
-// can't spare it.
-fn count_row(length: Int) -> Int {
-  checks_row + length + if length > 8 { 0 } else { 1 }
-}
+// The explanation can go no lower than this and still fit.
+const lowest_explanation_row = paint.rows - explanation.lines().size
 
-fn explanation_row(length: Int) -> Int {
-  min(count_row(length) + 3, paint.rows - explanation.lines().size)
-}
+// The last pancake's pieces are never listed, so the list is followed by a blank row and then the
+// count. That row is given up if the count would otherwise touch the explanation.
+fn count_row(length: Int) -> Int { min(checks_row + length + 1, lowest_explanation_row - 2) }
+
+fn explanation_row(length: Int) -> Int { min(count_row(length) + 3, lowest_explanation_row) }
 
 fn entry_title(entry: Entry, is_chosen: Bool) -> Run {
   run("{if is_chosen { ">" } else { " " }} {entry.title.pad_end(7)}", Style { reverse: is_chosen })
