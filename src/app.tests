@@ -149,3 +149,21 @@ test "a seed's later games of eight pancakes stay as they've always been" {
     player.press("n")
   }
 }
+
+test "the example in README.md runs as shown" {
+  var player = started(1)
+  player.run_for(4500ms)
+  expect player.text(14) == "Behind the blade: 29 On the plate: 100 for 4 diners, or 25 each"
+  expect player.text(18) == "● berries 8 ( -_- ) relaxed ( OoO ) on edge! ( o_o ) leaning in"
+  player.run_for(600ms)
+  expect player.text(14) == "Otto called first."
+  player.run_for(11s)
+  expect [15, 16, 17, 18, 19, 20].map(row => player.text(row)) == [
+    "Otto's piece Mabel's piece Pip's piece Your piece",
+    "Worth to ●23 ■1 ▒0 ●0 ■19 ▒14 ●0 ■16 ▒13 ●25 ■0 ▒0 Score",
+    "You 31 15 12 [42] 42",
+    "Mabel 13 [35] 29 23 35",
+    "Otto [32] 13 12 43 32",
+    "Pip 13 34 [28] 25 28",
+  ]
+}
